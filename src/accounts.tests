@@ -1,0 +1,17 @@
+import keys { KeyChecks }
+import server/scenarios { anonymous }
+import ./scenes { office, signed_in, test_keys, with_server }
+
+with scenarios
+with Keys, KeyChecks = test_keys()
+
+test "only the office hands out tokens, and a new token ends the last one" {
+  with_server(() => {
+    driver = signed_in("dan", "driver")
+    expect anonymous().post("/accounts/2/token", "").status() == 401
+    expect driver.post("/accounts/2/token", "").status() == 403
+    expect driver.post("/accounts", `{"name":"dan","role":"office"}`).status() == 403
+    expect office().post("/accounts/2/token", "").status() == 201
+    expect driver.post("/accounts/2/token", "").status() == 401
+  })
+}
