@@ -1,12 +1,16 @@
 // Who is calling, and which rows they may reach. A statement takes each table from one of these
 // functions, so a handler can't forget whose rows it may use.
 
+import error
 import json { Json }
 import keys
 import sql { Row }
 import server/auth
-import server/http { Staff }
+import server/db { Tx }
+import server/http { SignedIn, Staff }
+import server/row_ids
 import server/tables
+import server/verbs
 
 // ## Callers
 
@@ -36,6 +40,20 @@ pub fn sign_in(request: http.SignInRequest, admin_token: keys.Key) -> auth.SignI
   })
 }
 
+// A caller who may see the shop in the request's path. Any other gets 404, as if it didn't exist.
+pub check AtShop { pub shop_id: Int, role: Role }
+
+data ShopInPath { shop: Int }
+
+pub AtShop is verbs.Caller<Text> {
+  checks = ["sees the shop"]
+
+  fn admit(take by: SignedIn<Text>, given: ShopInPath, edit tx: Tx) -> AtShop {
+    shop_id = error.found(tx.one<Int>("select id from {shops(by)} where id = {given.shop}"))
+    AtShop { shop_id, role: Role.all[by.role] }
+  }
+}
+
 // ## Accounts
 
 pub type Accounts {}
@@ -48,3 +66,24 @@ Accounts is tables.OfMember {
 pub fn accounts(office: Staff<Text>) -> sql.Writable<Accounts, sql.Everyone> {
   Accounts.whole().for_staff(office)
 }
+
+// ## Shops
+
+pub type Shops {}
+Shops is tables.Shared { name = "shop" }
+
+pub Shops is row_ids.Table {
+  Key = Int
+  fn column() -> row_ids.Column { Shops.whole().ids_in("id") }
+}
+
+// A seller sees their own shop, and the newspaper's people see them all.
+pub fn shops(caller: SignedIn<Text>) -> sql.Rows<Shops> {
+  all = Shops.rows().read_only()
+  if caller.role != Int(Role.seller) { return all }
+  all.where("id in (select account.shop_id from {Accounts.readable(caller.owner())})")
+}
+
+pub fn AtShop.shop(self) -> sql.Rows<Shops> { Shops.rows().where("id = {@shop_id}").read_only() }
+
+pub fn all_shops(_: Staff<Text>) -> sql.Writable<Shops, sql.Everyone> { Shops.rows() }

@@ -1,4 +1,5 @@
 // The office adds accounts, and hands out their tokens.
+import error
 import json { Json }
 import sql { Row }
 import server/auth
@@ -7,6 +8,7 @@ import server/http { Created, Staff }
 import server/row
 import server/verbs { Verbs }
 import ./access { Role }
+import ./values { Name }
 
 pub fn add_routes(edit router: http.Router<Text>) {
   router.change("POST /accounts", add_account)
@@ -15,15 +17,22 @@ pub fn add_routes(edit router: http.Router<Text>) {
   router.change("POST /accounts/:id/token", replace_token, key: :ignored)
 }
 
-type Name = Text where 1 <= it.char_count() <= 100
-
-data NewAccount is Json { name: Name, role: Role }
+data NewAccount is Json { name: Name, role: Role, shop_id: Int? }
 data Added is Json, Row { id: Int }
 
 fn add_account(office: Staff<Text>, edit tx: Tx, new: NewAccount) -> Created<Added> {
+  error.check(
+    (new.role == :seller) == (new.shop_id is not none),
+    "a seller needs a shop_id, and nobody else has one",
+  )
+
+  if new.shop_id is some(id) {
+    _ = error.found(tx.one<Int>("select id from {access.all_shops(office)} where id = {id}"))
+  }
+
   Created(row.required(tx.execute_one<Added>("""
-    insert into {access.accounts(office)} (name, role) values ({new.name}, {new.role})
-    returning *
+    insert into {access.accounts(office)} (name, role, shop_id)
+    values ({new.name}, {new.role}, {new.shop_id}) returning id
     """)))
 }
 

@@ -1,6 +1,6 @@
 import keys { KeyChecks }
 import server/scenarios { anonymous }
-import ./scenes { office, signed_in, test_keys, with_server }
+import ./scenes { new_shop, office, signed_in, test_keys, with_server }
 
 with scenarios
 with Keys, KeyChecks = test_keys()
@@ -13,5 +13,15 @@ test "only the office hands out tokens, and a new token ends the last one" {
     expect driver.post("/accounts", `{"name":"dan","role":"office"}`).status() == 403
     expect office().post("/accounts/2/token", "").status() == 201
     expect driver.post("/accounts/2/token", "").status() == 401
+  })
+}
+
+test "a seller's account names a shop, and no other does" {
+  with_server(() => {
+    expect new_shop() == 1
+    expect office().post("/accounts", `{"name":"a","role":"seller"}`).status() == 400
+    expect office().post("/accounts", `{"name":"a","role":"depot","shop_id":1}`).status() == 400
+    expect office().post("/accounts", `{"name":"a","role":"seller","shop_id":2}`).status() == 404
+    expect office().post("/accounts", `{"name":"a","role":"seller","shop_id":1}`).status() == 201
   })
 }

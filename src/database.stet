@@ -22,5 +22,17 @@ pub Migrations is db.Schema {
         insert into account (name, role) values ('admin', 'office')
         """,
     ),
+    db.step(
+      "create_shop",
+      """
+        create table shop (
+          id bigserial primary key,
+          name text not null,
+          starting_copies bigint not null check (starting_copies >= 0));
+        alter table account
+          add column shop_id bigint references shop,
+          add constraint seller_has_shop check ((role = 'seller') = (shop_id is not null))
+        """,
+    ),
   ]
 }

@@ -23,8 +23,13 @@ fn with_token(name: Str, token: Str) -> TestClient {
 
 pub fn office() -> TestClient { with_token("admin", admin_token) }
 
-pub fn signed_in(name: Str, role: Str) -> TestClient {
-  body = json.object().put("name", name).put("role", role).finish()
+pub fn signed_in(name: Str, role: Str, shop_id: Int? = none) -> TestClient {
+  body = json.object().put("name", name).put("role", role).put("shop_id", shop_id).finish()
   id = office().post("/accounts", body).int_at("id")
   with_token(name, office().post("/accounts/{id}/token", "").text_at("token"))
+}
+
+pub fn new_shop(name: Str = "Kiosk", starting_copies: Int = 20) -> Int {
+  body = json.object().put("name", name).put("starting_copies", starting_copies).finish()
+  office().post("/shops", body).int_at("id")
 }
