@@ -87,3 +87,12 @@ pub fn shops(caller: SignedIn<Text>) -> sql.Rows<Shops> {
 pub fn AtShop.shop(self) -> sql.Rows<Shops> { Shops.rows().where("id = {@shop_id}").read_only() }
 
 pub fn all_shops(_: Staff<Text>) -> sql.Writable<Shops, sql.Everyone> { Shops.rows() }
+
+// ## Issues
+
+pub type Issues {}
+Issues is tables.Shared { name = "issue" }
+
+pub fn issues() -> sql.Rows<Issues> { Issues.rows().read_only() }
+
+pub fn issues_to_price(_: Staff<Text>) -> sql.Writable<Issues, sql.Everyone> { Issues.rows() }

@@ -34,5 +34,13 @@ pub Migrations is db.Schema {
           add constraint seller_has_shop check ((role = 'seller') = (shop_id is not null))
         """,
     ),
+    db.step(
+      "create_issue",
+      """
+        create table issue (
+          date date primary key,
+          price numeric(8, 2) not null check (price >= 0))
+        """,
+    ),
   ]
 }

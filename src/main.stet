@@ -13,11 +13,13 @@ import server/http
 import ./access { Role }
 import ./accounts
 import ./database
+import ./issues
 import ./shops
 
 fn add_routes(edit router: http.Router<Text>) {
   accounts.add_routes(edit router)
   shops.add_routes(edit router)
+  issues.add_routes(edit router)
   router.health("/healthz", () => true)
 }
 

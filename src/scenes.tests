@@ -33,3 +33,7 @@ pub fn new_shop(name: Str = "Kiosk", starting_copies: Int = 20) -> Int {
   body = json.object().put("name", name).put("starting_copies", starting_copies).finish()
   office().post("/shops", body).int_at("id")
 }
+
+pub fn set_price(issue: Str, price: Str) -> Reply {
+  office().put("/issues/{issue}", "\{\"price\":{price}}")
+}

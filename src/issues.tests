@@ -1,0 +1,30 @@
+import keys { KeyChecks }
+import server/scenarios
+import ./scenes { set_price, signed_in, test_keys, with_server }
+
+with scenarios
+with Keys, KeyChecks = test_keys()
+
+test "the office prices issues, which are listed newest first" {
+  with_server(() => {
+    expect set_price("2027-02-27", "0.80").status() == 200
+    expect set_price("2027-02-28", "15").status() == 200
+    expect set_price("2027-02-28", "1.5").status() == 200
+
+    driver = signed_in("dan", "driver")
+    expect driver.put("/issues/2027-02-28", `{"price":0}`).status() == 403
+    expect driver.get("/issues").json_at("items")
+      == `[{"date":"2027-02-28","price":1.50},{"date":"2027-02-27","price":0.80}]`
+  })
+}
+
+test "a price or a date that's out of range is refused" {
+  with_server(() => {
+    for price in ["-0.01", "0.805", "100000.01"] {
+      expect set_price("2027-02-28", price).status() == 400
+    }
+
+    for date in ["2027-02-29", "0000-12-31"] { expect set_price(date, "1").status() == 404 }
+    for date in ["0001-01-01", "9999-12-31"] { expect set_price(date, "100000").status() == 200 }
+  })
+}
