@@ -54,6 +54,11 @@ pub AtShop is verbs.Caller<Text> {
   }
 }
 
+// The office may do all that any other role may.
+fn AtShop.must_be(self, roles: [Role]) {
+  if @role != :office and not roles.has(@role) { fail error.forbidden() }
+}
+
 // ## Accounts
 
 pub type Accounts {}
@@ -96,3 +101,19 @@ Issues is tables.Shared { name = "issue" }
 pub fn issues() -> sql.Rows<Issues> { Issues.rows().read_only() }
 
 pub fn issues_to_price(_: Staff<Text>) -> sql.Writable<Issues, sql.Everyone> { Issues.rows() }
+
+// ## Stock
+
+pub type Stocks {}
+Stocks is tables.Shared { name = "stock" }
+
+pub fn AtShop.stocks(self) -> sql.Rows<Stocks> {
+  @must_be([:seller])
+  Stocks.rows().where("shop_id = {@shop_id}").read_only()
+}
+
+// Every shop's, since a transfer has two ends.
+pub fn AtShop.stocks_to_supply(self) -> sql.Writable<Stocks, sql.Everyone> {
+  @must_be([:driver])
+  Stocks.rows()
+}

@@ -1,5 +1,6 @@
 // The tables, and the rules that the database keeps whichever route or job writes to them.
 import server/db
+import server/db_rules
 import server/idempotency_sql
 
 pub type Migrations {}
@@ -41,6 +42,29 @@ pub Migrations is db.Schema {
           date date primary key,
           price numeric(8, 2) not null check (price >= 0))
         """,
+    ),
+    db.step(
+      "create_stock",
+      """
+        create table stock (
+          shop_id bigint not null references shop,
+          issue date not null references issue,
+          delivered bigint not null check (delivered >= 0),
+          transferred bigint not null,
+          returned bigint not null check (returned >= 0),
+          primary key (shop_id, issue),
+          constraint had_what_it_passed_on check (delivered + transferred >= 0));
+        create index stock_by_issue on stock (issue)
+        """,
+    ),
+    db_rules.on_update(
+      "charged_price_is_final",
+      "issue",
+      """
+        new.price = old.price
+          or not exists (select 1 from stock where stock.issue = new.date and delivered > 0)
+        """,
+      message: "Copies of that issue have been charged, so its price can't change.",
     ),
   ]
 }

@@ -1,6 +1,6 @@
 import keys { KeyChecks }
 import server/scenarios
-import ./scenes { set_price, signed_in, test_keys, with_server }
+import ./scenes { deliver, set_price, signed_in, sunday, supplied_shop, test_keys, with_server }
 
 with scenarios
 with Keys, KeyChecks = test_keys()
@@ -26,5 +26,16 @@ test "a price or a date that's out of range is refused" {
 
     for date in ["2027-02-29", "0000-12-31"] { expect set_price(date, "1").status() == 404 }
     for date in ["0001-01-01", "9999-12-31"] { expect set_price(date, "100000").status() == 200 }
+  })
+}
+
+test "a price can't change while copies are charged at it" {
+  with_server(() => {
+    shop = supplied_shop()
+    expect set_price(sunday, "2.00").status() == 409
+    expect set_price(sunday, "1.50").status() == 200
+
+    expect deliver(shop, sunday, 0).status() == 204
+    expect set_price(sunday, "2.00").status() == 200
   })
 }

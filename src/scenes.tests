@@ -37,3 +37,25 @@ pub fn new_shop(name: Str = "Kiosk", starting_copies: Int = 20) -> Int {
 pub fn set_price(issue: Str, price: Str) -> Reply {
   office().put("/issues/{issue}", "\{\"price\":{price}}")
 }
+
+pub fn deliver(shop: Int, issue: Str, copies: Int) -> Reply {
+  office().put("/shops/{shop}/deliveries/{issue}", json.object().put("copies", copies).finish())
+}
+
+// Two issues of the week before the clock starts.
+pub const saturday: Str = "2027-02-27"
+pub const sunday: Str = "2027-02-28"
+
+// Adds a shop that got 20 copies of Saturday's issue at 0.80, and 10 of Sunday's at 1.50.
+pub fn supplied_shop(name: Str = "Kiosk") -> Int {
+  shop = new_shop(name)
+  expect set_price(saturday, "0.80").status() == 200 and deliver(shop, saturday, 20).status() == 204
+  expect set_price(sunday, "1.50").status() == 200 and deliver(shop, sunday, 10).status() == 204
+  shop
+}
+
+// One field of each of a shop's issues, newest first.
+pub fn figures(shop: Int, field: Str) -> List<Int> {
+  page = office().get("/shops/{shop}/issues")
+  List.filled_by(page.int_at("items.size"), index => page.int_at("items.{index}.{field}"))
+}

@@ -1,0 +1,84 @@
+// Each shop's stock of each issue, as it's stored. Deliveries, transfers and returns all change it
+// through `record`.
+import error
+import json { Json }
+import sql { Row }
+import server/db { Page, Tx }
+import server/http
+import server/verbs { Verbs }
+import ./access { AtShop, Stocks }
+import ./stock { Change, Stock }
+import ./values { Day, Paging, Price }
+
+pub fn add_routes(edit router: http.Router<Text>) {
+  router.query("GET /shops/:shop/issues", list_standings)
+}
+
+pub fn record(
+  edit tx: Tx,
+  stocks: sql.Writable<Stocks, sql.Everyone>,
+  shop_id: Int,
+  issue: Day,
+  change: Change,
+) {
+  if tx.one<Day>("select date from {access.issues()} where date = {issue}") is none {
+    fail error.new(
+      404,
+      "there's no issue of {issue.year}-{issue.month}-{issue.day}",
+      code: "no_such_issue",
+    )
+  }
+
+  before = tx.one<Stock>("select * from {stocks} where shop_id = {shop_id} and issue = {issue}")
+    else Stock()
+  after = before.after(change) catch e {
+    fail error.conflict(
+      "the shop would have passed on {e.short_by} more than it had",
+      code: "not_enough_copies",
+    )
+  }
+
+  tx.execute("""
+    insert into {stocks} (shop_id, issue, delivered, transferred, returned)
+    values ({shop_id}, {issue}, {after.delivered}, {after.transferred}, {after.returned})
+    on conflict (shop_id, issue) do update set
+      delivered = excluded.delivered,
+      transferred = excluded.transferred,
+      returned = excluded.returned
+    """)
+}
+
+data PricedStock is Row { issue: Day, price: Price, stock: Stock }
+
+// Where a shop stands on one issue. `credited` is less than `returned` if it sent back more than it
+// received.
+data Standing is Json {
+  issue: Day,
+  price: Price,
+  delivered: Int,
+  received: Int,
+  returned: Int,
+  credited: Int,
+  sold: Int,
+}
+
+fn PricedStock.standing(self) -> Standing {
+  Standing {
+    issue: @issue,
+    price: @price,
+    delivered: @stock.delivered,
+    received: @stock.received(),
+    returned: @stock.returned,
+    credited: @stock.credited(),
+    sold: @stock.sold(),
+  }
+}
+
+fn list_standings(at: AtShop, edit tx: Tx, paging: Paging) -> Page<Standing> {
+  rows: sql.Rows<PricedStock> = """
+    select stock.issue, price, delivered, transferred, returned
+    from {at.stocks()} join {access.issues()} on issue.date = stock.issue
+    """
+  page = tx.page<PricedStock>(rows, "issue desc", paging.page())
+  Page { items: page.items.map(item => item.standing()), next: page.next }
+}
