@@ -117,3 +117,23 @@ pub fn AtShop.stocks_to_supply(self) -> sql.Writable<Stocks, sql.Everyone> {
   @must_be([:driver])
   Stocks.rows()
 }
+
+// ## Transfers
+
+pub type Transfers {}
+Transfers is tables.Shared { name = "transfer" }
+
+pub fn AtShop.transfers(self) -> sql.Rows<Transfers> {
+  @must_be([:seller, :driver])
+  Transfers.rows().where_any(["from_shop_id = {@shop_id}", "to_shop_id = {@shop_id}"]).read_only()
+}
+
+pub fn AtShop.transfers_to_record(self) -> sql.Writable<Transfers, sql.Everyone> {
+  @must_be([:driver])
+  Transfers.rows().restrict_to("from_shop_id = {@shop_id}")
+}
+
+pub fn AtShop.other_shops(self) -> sql.Rows<Shops> {
+  @must_be([:driver])
+  Shops.rows().where("id <> {@shop_id}").read_only()
+}

@@ -66,5 +66,31 @@ pub Migrations is db.Schema {
         """,
       message: "Copies of that issue have been charged, so its price can't change.",
     ),
+    db.step(
+      "create_transfer",
+      """
+        create table transfer (
+          id bigserial primary key,
+          issue date not null,
+          from_shop_id bigint not null,
+          to_shop_id bigint not null check (to_shop_id <> from_shop_id),
+          copies bigint not null check (copies > 0),
+          foreign key (from_shop_id, issue) references stock,
+          foreign key (to_shop_id, issue) references stock);
+        create index transfer_out on transfer (from_shop_id, issue);
+        create index transfer_in on transfer (to_shop_id, issue)
+        """,
+    ),
+    db_rules.always(
+      "transfers_add_up",
+      "stock",
+      """
+        transferred =
+          (select coalesce(sum(copies), 0) from transfer
+            where to_shop_id = stock.shop_id and issue = stock.issue)
+          - (select coalesce(sum(copies), 0) from transfer
+            where from_shop_id = stock.shop_id and issue = stock.issue)
+        """,
+    ),
   ]
 }

@@ -1,6 +1,9 @@
 import keys { KeyChecks }
+import tasks
 import server/scenarios
-import ./scenes { deliver, figures, signed_in, sunday, supplied_shop, test_keys, with_server }
+import ./scenes {
+  deliver, figures, signed_in, sunday, supplied_shop, test_keys, transfer, with_server,
+}
 
 with scenarios
 with Keys, KeyChecks = test_keys()
@@ -23,5 +26,40 @@ test "a delivery needs a shop, an issue and a number of copies" {
     expect deliver(shop, "2027-01-01", 5).text_at("code") == "no_such_issue"
     expect deliver(shop, sunday, -1).status() == 400
     expect figures(shop, "received") == [10, 20]
+  })
+}
+
+test "a transfer moves copies from one shop to another, and both see it" {
+  with_server(() => {
+    (kiosk, station) = (supplied_shop("Kiosk"), supplied_shop("Station"))
+    expect transfer(kiosk, station, sunday, 4).status() == 201
+    expect figures(kiosk, "received") == [6, 20] and figures(station, "received") == [14, 20]
+    for shop in [kiosk, station] {
+      seller = signed_in("sam", "seller", shop)
+      expect seller.get("/shops/{shop}/transfers").int_at("items.0.copies") == 4
+    }
+  })
+}
+
+test "a transfer needs another shop, and copies that were there" {
+  with_server(() => {
+    (kiosk, station) = (supplied_shop("Kiosk"), supplied_shop("Station"))
+    expect transfer(kiosk, kiosk, sunday, 1).status() == 404
+    expect transfer(kiosk, 99, sunday, 1).status() == 404
+    expect transfer(kiosk, station, sunday, 0).status() == 400
+    expect transfer(kiosk, station, sunday, 11).text_at("code") == "not_enough_copies"
+
+    expect transfer(kiosk, station, sunday, 6).status() == 201
+    expect deliver(kiosk, sunday, 5).text_at("code") == "not_enough_copies"
+    expect figures(kiosk, "received") == [4, 20] and figures(station, "received") == [16, 20]
+  })
+}
+
+test "drivers who act at once can't move the same copies twice" {
+  with_server(() => {
+    (kiosk, station) = (supplied_shop("Kiosk"), supplied_shop("Station"))
+    statuses = tasks.map_index(3, _ => transfer(kiosk, station, sunday, 4).status())
+    expect statuses.sorted() == [201, 201, 409]
+    expect figures(kiosk, "received") == [2, 20] and figures(station, "received") == [18, 20]
   })
 }

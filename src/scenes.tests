@@ -59,3 +59,8 @@ pub fn figures(shop: Int, field: Str) -> List<Int> {
   page = office().get("/shops/{shop}/issues")
   List.filled_by(page.int_at("items.size"), index => page.int_at("items.{index}.{field}"))
 }
+
+pub fn transfer(from: Int, to: Int, issue: Str, copies: Int) -> Reply {
+  body = json.object().put("to_shop_id", to).put("issue", issue).put("copies", copies).finish()
+  office().post("/shops/{from}/transfers", body)
+}
