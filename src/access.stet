@@ -118,6 +118,11 @@ pub fn AtShop.stocks_to_supply(self) -> sql.Writable<Stocks, sql.Everyone> {
   Stocks.rows()
 }
 
+pub fn AtShop.stocks_to_return(self) -> sql.Writable<Stocks, sql.Everyone> {
+  @must_be([:seller, :depot])
+  Stocks.rows().restrict_to("shop_id = {@shop_id}")
+}
+
 // ## Transfers
 
 pub type Transfers {}
@@ -136,4 +141,23 @@ pub fn AtShop.transfers_to_record(self) -> sql.Writable<Transfers, sql.Everyone>
 pub fn AtShop.other_shops(self) -> sql.Rows<Shops> {
   @must_be([:driver])
   Shops.rows().where("id <> {@shop_id}").read_only()
+}
+
+// ## Bundles
+
+pub type Bundles {}
+Bundles is tables.Shared { name = "bundle" }
+
+pub type BundleLines {}
+BundleLines is tables.Shared { name = "bundle_line" }
+
+// The depot may declare a bundle too, for one that turns up unannounced.
+pub fn AtShop.bundles(self) -> sql.Writable<Bundles, sql.Everyone> {
+  @must_be([:seller, :depot])
+  Bundles.rows().restrict_to("shop_id = {@shop_id}")
+}
+
+pub fn AtShop.bundle_lines(self) -> sql.Writable<BundleLines, sql.Everyone> {
+  @must_be([:seller, :depot])
+  BundleLines.rows().restrict_to("shop_id = {@shop_id}")
 }

@@ -92,5 +92,24 @@ pub Migrations is db.Schema {
             where from_shop_id = stock.shop_id and issue = stock.issue)
         """,
     ),
+    db.step(
+      "create_bundle",
+      """
+        create table bundle (
+          id bigserial primary key,
+          shop_id bigint not null references shop,
+          declared_at timestamptz not null,
+          unique (shop_id, id));
+        create table bundle_line (
+          bundle_id bigint not null,
+          shop_id bigint not null,
+          issue date not null,
+          copies bigint not null check (copies >= 0),
+          primary key (bundle_id, issue),
+          foreign key (shop_id, bundle_id) references bundle (shop_id, id),
+          foreign key (shop_id, issue) references stock);
+        create index bundle_line_by_stock on bundle_line (shop_id, issue)
+        """,
+    ),
   ]
 }

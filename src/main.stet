@@ -12,6 +12,7 @@ import server/db { Db, Tx }
 import server/http
 import ./access { Role }
 import ./accounts
+import ./bundles
 import ./database
 import ./deliveries
 import ./issues
@@ -24,6 +25,7 @@ fn add_routes(edit router: http.Router<Text>) {
   issues.add_routes(edit router)
   ledger.add_routes(edit router)
   deliveries.add_routes(edit router)
+  bundles.add_routes(edit router)
   router.health("/healthz", () => true)
 }
 

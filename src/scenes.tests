@@ -64,3 +64,12 @@ pub fn transfer(from: Int, to: Int, issue: Str, copies: Int) -> Reply {
   body = json.object().put("to_shop_id", to).put("issue", issue).put("copies", copies).finish()
   office().post("/shops/{from}/transfers", body)
 }
+
+fn bundle_body(field: Str, contents: [(Str, Int)]) -> Text {
+  lines = contents.map(((issue, copies)) => "{json.quote(issue)}:{copies}")
+  "\{{json.quote(field)}:\{{lines.join(",")}}}"
+}
+
+pub fn declare(shop: Int, contents: [(Str, Int)]) -> Reply {
+  office().post("/shops/{shop}/bundles", bundle_body("declared", contents))
+}

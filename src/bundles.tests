@@ -1,0 +1,60 @@
+import keys { KeyChecks }
+import tasks
+import server/scenarios
+import ./scenes {
+  declare, figures, office, saturday, set_price, signed_in, sunday, supplied_shop, test_keys,
+  transfer, with_server,
+}
+
+with scenarios
+with Keys, KeyChecks = test_keys()
+
+test "a mixed bundle is credited issue by issue" {
+  with_server(() => {
+    shop = supplied_shop()
+    seller = signed_in("sam", "seller", shop)
+    sent = seller.post("/shops/{shop}/bundles", `{"declared":{"2027-02-28":2,"2027-02-27":5}}`)
+    expect sent.json_at("declared") == `{"2027-02-27":5,"2027-02-28":2}`
+    expect seller.get("/shops/{shop}/bundles/{sent.int_at("id")}").body == sent.body
+    expect seller.get("/shops/{shop}/bundles").int_at("items.0.id") == sent.int_at("id")
+    expect figures(shop, "credited") == [2, 5] and figures(shop, "sold") == [8, 15]
+  })
+}
+
+test "bundles and a transfer that arrive at once leave no more credited than was received" {
+  with_server(() => {
+    (kiosk, station) = (supplied_shop("Kiosk"), supplied_shop("Station"))
+    replies = tasks.map_index(3, index => {
+      if index == 0 { transfer(kiosk, station, sunday, 3) } else { declare(kiosk, [(sunday, 6)]) }
+    })
+
+    expect replies.all(reply => reply.status() == 201)
+    expect figures(kiosk, "returned") == [12, 0] and figures(kiosk, "credited") == [7, 0]
+  })
+}
+
+test "a bundle with one bad line is refused whole" {
+  with_server(() => {
+    (shop, tomorrow) = (supplied_shop(), "2027-03-02")
+    _ = set_price(tomorrow, "0.80")
+    expect declare(shop, [(saturday, 1), ("2027-01-01", 1)]).text_at("code") == "no_such_issue"
+    expect declare(shop, [(saturday, 1), (tomorrow, 1)]).text_at("code") == "future_issue"
+    expect declare(shop, [(saturday, 1), (sunday, -1)]).status() == 400
+    expect declare(shop, [(saturday, 1), (saturday, 2)]).status() == 400
+    expect declare(shop, []).status() == 400
+    expect figures(shop, "returned") == [0, 0]
+    expect office().get("/shops/{shop}/bundles").int_at("items.size") == 0
+  })
+}
+
+test "a bundle that's sent again with its key is credited once, even if a reply was lost" {
+  with_server(() => {
+    shop = supplied_shop()
+    request = office()
+      .with_header("idempotency-key", "bundle-1")
+      .new_request("POST", "/shops/{shop}/bundles", `{"declared":{"2027-02-28":2}}`)
+    _ = simulate(only: [:lost_reply], () => request.send())
+    expect request.send().status() == 201
+    expect figures(shop, "returned") == [2, 0]
+  })
+}
