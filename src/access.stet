@@ -161,3 +161,8 @@ pub fn AtShop.bundle_lines(self) -> sql.Writable<BundleLines, sql.Everyone> {
   @must_be([:seller, :depot])
   BundleLines.rows().restrict_to("shop_id = {@shop_id}")
 }
+
+pub fn AtShop.bundles_to_count(self) -> sql.Writable<Bundles, sql.Everyone> {
+  @must_be([:depot])
+  @bundles()
+}

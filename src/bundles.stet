@@ -9,23 +9,36 @@ import server/row
 import server/verbs { Verbs }
 import ./access { AtShop }
 import ./ledger
+import ./returns { Contents }
 import ./values { Copies, Day, Paging }
 
 pub fn add_routes(edit router: http.Router<Text>) {
   router.change("POST /shops/:shop/bundles", declare_bundle)
+  router.change("PUT /shops/:shop/bundles/:id/count", count_bundle)
   router.query("GET /shops/:shop/bundles", list_bundles)
   router.query("GET /shops/:shop/bundles/:id", show_bundle)
 }
 
 const max_issues = 366
 
-type Contents = Map<Day, Copies> where it.size <= max_issues
+type Report = Contents where it.size <= max_issues
 
-data Summary is Json, Row { id: Int, declared_at: Moment }
-data Bundle is Json { id: Int, declared_at: Moment, declared: Map<Day, Copies> }
-data Line is Row { bundle_id: Int, shop_id: Int, issue: Day, copies: Copies }
+type Source = declared | counted
+Source is Row
 
-data Declaration is Json { declared: Contents }
+data Line is Row { bundle_id: Int, shop_id: Int, source: Source, issue: Day, copies: Copies }
+data Summary is Json, Row { id: Int, declared_at: Moment, counted_at: Moment? }
+
+// The declaration is kept beside the count, so that the seller can see what was corrected.
+data Bundle is Json {
+  id: Int,
+  declared_at: Moment,
+  declared: Contents,
+  counted_at: Moment?,
+  counted: Contents?,
+}
+
+data Declaration is Json { declared: Report }
 
 fn declare_bundle(at: AtShop, edit tx: Tx, new: Declaration) -> Created<Bundle> {
   id = row.required(tx.execute_one<Int>("""
@@ -37,18 +50,35 @@ fn declare_bundle(at: AtShop, edit tx: Tx, new: Declaration) -> Created<Bundle> 
     ledger.record(edit tx, at.stocks_to_return(), at.shop_id, issue, :returns(copies))
   }
 
-  add_lines(at, edit tx, id, new.declared)
+  add_lines(at, edit tx, id, :declared, new.declared)
   Created(show_bundle(at, edit tx, id))
 }
 
-fn add_lines(at: AtShop, edit tx: Tx, bundle_id: Int, contents: Contents) {
+data Count is Json { counted: Report }
+
+// A count is of the whole bundle. It replaces the declaration, or an earlier count.
+fn count_bundle(at: AtShop, edit tx: Tx, id: Int, count: Count) -> Bundle {
+  bundles = at.bundles_to_count()
+  before = show_bundle(at, edit tx, id)
+  for issue, copies in returns.corrections(before.counted else before.declared, count.counted) {
+    ledger.record(edit tx, at.stocks_to_return(), at.shop_id, issue, :returns(copies))
+  }
+
+  tx.must_change("update {bundles} set counted_at = now() where id = {id}")
+  tx.execute("delete from {at.bundle_lines()} where bundle_id = {id} and source = 'counted'")
+  add_lines(at, edit tx, id, :counted, count.counted)
+  show_bundle(at, edit tx, id)
+}
+
+fn add_lines(at: AtShop, edit tx: Tx, bundle_id: Int, source: Source, contents: Contents) {
   // Otherwise a mistyped date would be credited as soon as that issue was delivered.
   today = time.date(Clock.now())
   if contents.any((issue, _) => issue > today) {
     fail error.bad_request("an issue can't come back before its date", code: "future_issue")
   }
 
-  lines = contents.map((issue, copies) => Line { bundle_id, shop_id: at.shop_id, issue, copies })
+  lines =
+    contents.map((issue, copies) => Line { bundle_id, shop_id: at.shop_id, source, issue, copies })
   _ = tx.insert_all(at.bundle_lines(), lines)
 }
 
@@ -62,6 +92,12 @@ fn show_bundle(at: AtShop, edit tx: Tx, id: Int) -> Bundle {
   Bundle {
     id,
     declared_at: summary.declared_at,
-    declared: Map.of(lines, line => (line.issue, line.copies)),
+    declared: contents_from(lines, :declared),
+    counted_at: summary.counted_at,
+    counted: summary.counted_at.map(_ => contents_from(lines, :counted)),
   }
+}
+
+fn contents_from(lines: [Line], source: Source) -> Contents {
+  Map.of(lines.filter(line => line.source == source), line => (line.issue, line.copies))
 }

@@ -2,7 +2,7 @@ import keys { KeyChecks }
 import tasks
 import server/scenarios
 import ./scenes {
-  declare, figures, office, saturday, set_price, signed_in, sunday, supplied_shop, test_keys,
+  count, declare, figures, office, saturday, set_price, signed_in, sunday, supplied_shop, test_keys,
   transfer, with_server,
 }
 
@@ -56,5 +56,41 @@ test "a bundle that's sent again with its key is credited once, even if a reply 
     _ = simulate(only: [:lost_reply], () => request.send())
     expect request.send().status() == 201
     expect figures(shop, "returned") == [2, 0]
+  })
+}
+
+test "the depot's count replaces its bundle's declaration, and no other" {
+  with_server(() => {
+    shop = supplied_shop()
+    _ = declare(shop, [(saturday, 1)])
+    path = "/shops/{shop}/bundles/{declare(shop, [(saturday, 5)]).int_at("id")}/count"
+    found = `{"counted":{"2027-02-28":4}}`
+    expect signed_in("sam", "seller", shop).put(path, found).status() == 403
+
+    counted = signed_in("dee", "depot").put(path, found)
+    expect counted.json_at("declared") == `{"2027-02-27":5}`
+    expect counted.json_at("counted") == `{"2027-02-28":4}`
+    expect figures(shop, "credited") == [4, 1]
+  })
+}
+
+test "the latest count stands, even after one that found nothing" {
+  with_server(() => {
+    shop = supplied_shop()
+    bundle = declare(shop, [(saturday, 5)]).int_at("id")
+    expect count(shop, bundle, []).json_at("counted") == `{}`
+    expect figures(shop, "credited") == [0, 0]
+
+    statuses = tasks.map_index(2, _ => count(shop, bundle, [(saturday, 6)]).status())
+    expect statuses == [200, 200] and figures(shop, "credited") == [0, 6]
+  })
+}
+
+test "a bundle can't be reached through another shop" {
+  with_server(() => {
+    (kiosk, station) = (supplied_shop("Kiosk"), supplied_shop("Station"))
+    bundle = declare(kiosk, [(saturday, 5)]).int_at("id")
+    expect count(station, bundle, [(saturday, 6)]).status() == 404
+    expect office().get("/shops/{station}/bundles/{bundle}").status() == 404
   })
 }

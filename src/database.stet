@@ -111,5 +111,27 @@ pub Migrations is db.Schema {
         create index bundle_line_by_stock on bundle_line (shop_id, issue)
         """,
     ),
+    db.step(
+      "count_bundles",
+      """
+        alter table bundle add column counted_at timestamptz;
+        alter table bundle_line
+          add column source text not null default 'declared'
+            check (source in ('declared', 'counted')),
+          drop constraint bundle_line_pkey,
+          add primary key (bundle_id, source, issue)
+        """,
+    ),
+    db_rules.always(
+      "returns_follow_the_count",
+      "stock",
+      """
+        returned = (
+          select coalesce(sum(bundle_line.copies), 0)
+          from bundle_line join bundle on bundle.id = bundle_line.bundle_id
+          where bundle_line.shop_id = stock.shop_id and bundle_line.issue = stock.issue
+            and (bundle_line.source = 'counted') = (bundle.counted_at is not null))
+        """,
+    ),
   ]
 }

@@ -73,3 +73,7 @@ fn bundle_body(field: Str, contents: [(Str, Int)]) -> Text {
 pub fn declare(shop: Int, contents: [(Str, Int)]) -> Reply {
   office().post("/shops/{shop}/bundles", bundle_body("declared", contents))
 }
+
+pub fn count(shop: Int, bundle: Int, contents: [(Str, Int)]) -> Reply {
+  office().put("/shops/{shop}/bundles/{bundle}/count", bundle_body("counted", contents))
+}
