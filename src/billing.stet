@@ -1,0 +1,51 @@
+// What goes on a weekly bill, and when it may close.
+//
+// A bill has the difference between where a shop now stands and what its earlier bills said. So a
+// late return, transfer or count never has to reopen one.
+import json { Json }
+import sql { Row }
+import ./stock { Stock }
+import ./values { Day, Money, Price }
+
+// An issue whose stock has changed since it was last billed, with its totals on earlier bills.
+pub data Unbilled { issue: Day, price: Price, stock: Stock, charged: Int, credited: Int }
+pub Unbilled is Row
+
+// A negative number of copies takes back what an earlier bill charged or credited.
+pub data Line { issue: Day, price: Price, charged: Int, credited: Int, amount: Money }
+pub Line is Json, Row
+
+pub fn Unbilled.line(self) -> Line {
+  claim result.issue == @issue, result.price == @price
+
+  // Over all of its bills, a shop is charged once for each copy, and credited for no more.
+  claim @charged + result.charged == @stock.delivered + @stock.transferred
+  claim @credited + result.credited == min(@stock.returned, @charged + result.charged)
+
+  // With what it was billed before, it pays the issue's price for each copy that didn't come back.
+  claim @price * (@charged - @credited) + result.amount
+    == @price * max(@stock.delivered + @stock.transferred - @stock.returned, 0)
+
+  // Whatever it declares, it never makes money by returning an issue.
+  claim @price * (@charged - @credited) + result.amount >= 0
+
+  charged = @stock.received() - @charged
+  credited = @stock.credited() - @credited
+  Line { issue: @issue, price: @price, charged, credited, amount: @price * (charged - credited) }
+}
+
+pub fn Line.is_empty(self) -> Bool { @charged == 0 and @credited == 0 }
+
+// A week is known by its Monday.
+pub type Week = Day where it.weekday() == 1, "has to be a Monday"
+
+const week_length = 24h * 7
+
+pub type Refusal = not_over | already_closed
+
+// A bill takes in all that's unbilled up to its Sunday, so it closes every earlier week too.
+pub fn refusal(week: Week, last_closed: Week?, now: Moment) -> Refusal? {
+  if last_closed is some(last) and week <= last { return :already_closed }
+  if now < week.start_of_day() + week_length { return :not_over }
+  none
+}
