@@ -166,3 +166,41 @@ pub fn AtShop.bundles_to_count(self) -> sql.Writable<Bundles, sql.Everyone> {
   @must_be([:depot])
   @bundles()
 }
+
+// ## Bills
+
+pub type Bills {}
+Bills is tables.Shared { name = "bill" }
+
+pub type BillLines {}
+BillLines is tables.Shared { name = "bill_line" }
+
+pub fn AtShop.bills(self) -> sql.Rows<Bills> {
+  @must_be([:seller])
+  Books { shop_id: @shop_id }.bills().read_only()
+}
+
+pub fn AtShop.bill_lines(self) -> sql.Rows<BillLines> {
+  @must_be([:seller])
+  Books { shop_id: @shop_id }.bill_lines().read_only()
+}
+
+// The right to close one shop's bills.
+pub check Books { pub shop_id: Int }
+
+pub fn AtShop.books(self) -> Books {
+  @must_be([:office])
+  Books { shop_id: @shop_id }
+}
+
+pub fn Books.stocks(self) -> sql.Writable<Stocks, sql.Everyone> {
+  Stocks.rows().restrict_to("shop_id = {@shop_id}")
+}
+
+pub fn Books.bills(self) -> sql.Writable<Bills, sql.Everyone> {
+  Bills.rows().restrict_to("shop_id = {@shop_id}")
+}
+
+pub fn Books.bill_lines(self) -> sql.Writable<BillLines, sql.Everyone> {
+  BillLines.rows().restrict_to("shop_id = {@shop_id}")
+}

@@ -133,5 +133,33 @@ pub Migrations is db.Schema {
             and (bundle_line.source = 'counted') = (bundle.counted_at is not null))
         """,
     ),
+    db.step(
+      "create_bill",
+      """
+        alter table issue add unique (date, price);
+        alter table stock add column is_billed boolean not null default false;
+        create index unbilled_stock on stock (shop_id, issue) where not is_billed;
+        create table bill (
+          shop_id bigint not null references shop,
+          week date not null check (extract(isodow from week) = 1),
+          closed_at timestamptz not null,
+          line_count bigint not null,
+          total numeric(18, 2) not null,
+          primary key (shop_id, week));
+        create table bill_line (
+          shop_id bigint not null,
+          week date not null,
+          issue date not null,
+          price numeric(8, 2) not null,
+          charged bigint not null,
+          credited bigint not null,
+          amount numeric(18, 2) not null check (amount = price * (charged - credited)),
+          primary key (shop_id, week, issue),
+          foreign key (shop_id, week) references bill,
+          foreign key (shop_id, issue) references stock,
+          constraint at_the_issue_price foreign key (issue, price) references issue (date, price));
+        create index bill_line_by_stock on bill_line (shop_id, issue)
+        """,
+    ),
   ]
 }

@@ -44,7 +44,8 @@ pub fn record(
     on conflict (shop_id, issue) do update set
       delivered = excluded.delivered,
       transferred = excluded.transferred,
-      returned = excluded.returned
+      returned = excluded.returned,
+      is_billed = false
     """)
 }
 

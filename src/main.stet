@@ -12,6 +12,7 @@ import server/db { Db, Tx }
 import server/http
 import ./access { Role }
 import ./accounts
+import ./bills
 import ./bundles
 import ./database
 import ./deliveries
@@ -26,6 +27,7 @@ fn add_routes(edit router: http.Router<Text>) {
   ledger.add_routes(edit router)
   deliveries.add_routes(edit router)
   bundles.add_routes(edit router)
+  bills.add_routes(edit router)
   router.health("/healthz", () => true)
 }
 

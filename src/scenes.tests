@@ -77,3 +77,9 @@ pub fn declare(shop: Int, contents: [(Str, Int)]) -> Reply {
 pub fn count(shop: Int, bundle: Int, contents: [(Str, Int)]) -> Reply {
   office().put("/shops/{shop}/bundles/{bundle}/count", bundle_body("counted", contents))
 }
+
+pub fn close_week(shop: Int, week: Str) -> Reply {
+  office().post("/shops/{shop}/bills", json.object().put("week", week).finish())
+}
+
+pub fn bill(shop: Int, week: Str) -> Reply { office().get("/shops/{shop}/bills/{week}") }

@@ -1,0 +1,99 @@
+import keys { KeyChecks }
+import tasks
+import server/scenarios { day, move_clock }
+import ./scenes {
+  bill, close_week, count, declare, deliver, office, saturday, set_price, signed_in, sunday,
+  supplied_shop, test_keys, transfer, with_server,
+}
+
+with scenarios
+with Keys, KeyChecks = test_keys()
+
+const last_week: Str = "2027-02-22"
+const this_week: Str = "2027-03-01"
+
+test "a bill charges its week's issues, less their returns" {
+  with_server(() => {
+    shop = supplied_shop()
+    _ = declare(shop, [(saturday, 5), (sunday, 2)])
+    _ = set_price("2027-03-01", "0.90")
+    _ = deliver(shop, "2027-03-01", 30)
+
+    closed = close_week(shop, last_week)
+    expect closed.json_at("total") == "24.00" and closed.int_at("lines.size") == 2
+    expect closed.json_at("lines.1")
+      == `{"issue":"2027-02-28","price":1.50,"charged":10,"credited":2,"amount":12.00}`
+
+    seller = signed_in("sam", "seller", shop)
+    expect seller.get("/shops/{shop}/bills").json_at("items.0.total") == "24.00"
+  })
+}
+
+test "a late return goes on the next bill, at the price that was charged" {
+  with_server(() => {
+    shop = supplied_shop()
+    closed = close_week(shop, last_week)
+    move_clock(day * 7)
+    _ = set_price("2027-03-07", "2.00")
+    _ = deliver(shop, "2027-03-07", 10)
+    _ = declare(shop, [(sunday, 4), ("2027-03-07", 1)])
+
+    next = close_week(shop, this_week)
+    expect next.json_at("lines.0")
+      == `{"issue":"2027-02-28","price":1.50,"charged":0,"credited":4,"amount":-6.00}`
+    expect next.json_at("total") == "12.00"
+    expect bill(shop, last_week).body == closed.body
+  })
+}
+
+test "a late count or transfer takes credit back on the next bill" {
+  with_server(() => {
+    (kiosk, station) = (supplied_shop("Kiosk"), supplied_shop("Station"))
+    bundle = declare(kiosk, [(saturday, 5), (sunday, 8)]).int_at("id")
+    closed = close_week(kiosk, last_week)
+    move_clock(day * 7)
+    _ = count(kiosk, bundle, [(saturday, 3), (sunday, 8)])
+    _ = transfer(kiosk, station, sunday, 6)
+
+    next = close_week(kiosk, this_week)
+    expect next.json_at("lines.0")
+      == `{"issue":"2027-02-27","price":0.80,"charged":0,"credited":-2,"amount":1.60}`
+    expect next.json_at("lines.1")
+      == `{"issue":"2027-02-28","price":1.50,"charged":-6,"credited":-4,"amount":-3.00}`
+    expect bill(kiosk, last_week).body == closed.body
+  })
+}
+
+test "a billed price can't change, even if the delivery is taken back" {
+  with_server(() => {
+    shop = supplied_shop()
+    _ = close_week(shop, last_week)
+    expect deliver(shop, sunday, 0).status() == 204
+    expect set_price(sunday, "9.00").status() == 409
+  })
+}
+
+test "only a week that's over and still open can be closed" {
+  with_server(() => {
+    shop = supplied_shop()
+    expect close_week(shop, saturday).status() == 400
+    expect close_week(shop, this_week).text_at("code") == "not_over"
+    expect close_week(shop, last_week).status() == 201
+    expect close_week(shop, "2027-02-15").text_at("code") == "already_closed"
+    expect office().get("/shops/{shop}/bills").int_at("items.size") == 1
+  })
+}
+
+test "a return that races two closings is credited on exactly one bill" {
+  with_server(() => {
+    shop = supplied_shop()
+    replies = tasks.map_index(3, index => {
+      if index == 1 { declare(shop, [(sunday, 4)]) } else { close_week(shop, last_week) }
+    })
+
+    expect replies.map(reply => reply.status()).sorted() == [201, 201, 409]
+    move_clock(day * 7)
+    totals = (bill(shop, last_week).json_at("total"), close_week(shop, this_week).json_at("total"))
+    expect totals is ("25.00", "0.00") | ("31.00", "-6.00")
+  })
+}
