@@ -161,5 +161,33 @@ pub Migrations is db.Schema {
         create index bill_line_by_stock on bill_line (shop_id, issue)
         """,
     ),
+    db_rules.on_update("bill_is_final", "bill", "false"),
+    db_rules.on_delete("bill_is_kept", "bill", "false"),
+    db_rules.on_update("bill_line_is_final", "bill_line", "false"),
+    db_rules.on_delete("bill_line_is_kept", "bill_line", "false"),
+    // With the count, not even a line that comes to nothing can be added later.
+    db_rules.always(
+      "bill_adds_up",
+      "bill",
+      """
+        line_count =
+            (select count(*) from bill_line where shop_id = bill.shop_id and week = bill.week)
+          and total = (select coalesce(sum(amount), 0) from bill_line
+            where shop_id = bill.shop_id and week = bill.week)
+        """,
+    ),
+    db_rules.always(
+      "billed_stock_is_on_bills",
+      "stock",
+      """
+        not is_billed or (
+          delivered + transferred = (
+            select coalesce(sum(charged), 0) from bill_line
+            where shop_id = stock.shop_id and issue = stock.issue)
+          and least(returned, delivered + transferred) = (
+            select coalesce(sum(credited), 0) from bill_line
+            where shop_id = stock.shop_id and issue = stock.issue))
+        """,
+    ),
   ]
 }

@@ -1,0 +1,52 @@
+// No route should be able to break these rules, so the tests write to the database directly.
+import keys { KeyChecks }
+import sql
+import server/scenarios
+import server/test_db
+import ./scenes { close_week, declare, sunday, supplied_shop, test_keys, transfer, with_server }
+
+with scenarios
+with Keys, KeyChecks = test_keys()
+
+fn refusal_of(statement: Sql) -> Text {
+  with db.Pool = db.new_pool(), db.Db = test_db.of_scene() {
+    _ = db.execute(db.unchecked(statement)) catch e {
+      return if e.cause is :foreign_key(name) { copy name } else { "{e.server_line()}" }
+    }
+  }
+
+  "it was saved"
+}
+
+fn with_billed_shop(scene: fn()) {
+  with_server(() => {
+    shop = supplied_shop()
+    expect declare(shop, [(sunday, 2)]).status() == 201
+    expect transfer(shop, supplied_shop("Station"), sunday, 1).status() == 201
+    expect close_week(shop, "2027-02-15").int_at("lines.size") == 0
+    expect close_week(shop, "2027-02-22").int_at("lines.size") == 2
+    scene()
+  })
+}
+
+test "the database refuses any change to a closed bill" {
+  with_billed_shop(() => {
+    expect refusal_of("update bill set closed_at = now()").contains("bill_is_final")
+    expect refusal_of("delete from bill where line_count = 0").contains("bill_is_kept")
+    expect refusal_of("update bill_line set price = price").contains("bill_line_is_final")
+    expect refusal_of("delete from bill_line").contains("bill_line_is_kept")
+    expect refusal_of("insert into bill_line values (1, '2027-02-15', '2027-02-28', 1.5, 0, 0, 0)")
+      .contains("bill_adds_up")
+  })
+}
+
+test "the database keeps stock in step with transfers, bundles and bills" {
+  with_billed_shop(() => {
+    expect refusal_of("delete from transfer").contains("transfers_add_up")
+    expect refusal_of("update bundle set counted_at = now()").contains("returns_follow_the_count")
+    expect refusal_of("update stock set is_billed = true").contains("billed_stock_is_on_bills")
+    expect refusal_of("update stock set delivered = 99").contains("billed_stock_is_on_bills")
+    expect refusal_of("insert into bill_line values (1, '2027-02-15', '2027-02-28', 9, 0, 0, 0)")
+      .contains("at_the_issue_price")
+  })
+}
