@@ -8,6 +8,7 @@ import sql { Row }
 import server/auth
 import server/db { Tx }
 import server/http { SignedIn, Staff }
+import server/jobs_sql
 import server/row_ids
 import server/tables
 import server/verbs
@@ -191,6 +192,17 @@ pub check Books { pub shop_id: Int }
 pub fn AtShop.books(self) -> Books {
   @must_be([:office])
   Books { shop_id: @shop_id }
+}
+
+// These two have no caller. package.stet lets only bills.stet use them.
+pub fn books_for_job(shop_id: Int) -> Books { Books { shop_id } }
+
+pub fn closing_times() -> jobs_sql.Times<Shops, tables.Nobody> {
+  jobs_sql.times(Shops.whole(), "bill_closes_at", key: "id")
+}
+
+pub fn Books.shop(self) -> sql.Writable<Shops, sql.Everyone> {
+  Shops.rows().where("id = {@shop_id}")
 }
 
 pub fn Books.stocks(self) -> sql.Writable<Stocks, sql.Everyone> {

@@ -4,6 +4,7 @@
 // late return, transfer or count never has to reopen one.
 import json { Json }
 import sql { Row }
+import time
 import ./stock { Stock }
 import ./values { Day, Money, Price }
 
@@ -39,7 +40,16 @@ pub fn Line.is_empty(self) -> Bool { @charged == 0 and @credited == 0 }
 // A week is known by its Monday.
 pub type Week = Day where it.weekday() == 1, "has to be a Monday"
 
-const week_length = 24h * 7
+pub const week_length = 24h * 7
+
+// A week closes by itself two days after it ends, which leaves time for the weekend's records.
+const open_for = week_length + 48h
+
+pub fn first_closing(joined_at: Moment) -> Moment {
+  time.date(joined_at).monday().start_of_day() + open_for
+}
+
+pub fn week_closing_at(closing: Moment) -> Week { time.date(closing - open_for) }
 
 pub type Refusal = not_over | already_closed
 

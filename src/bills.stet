@@ -4,6 +4,7 @@ import json { Json }
 import sql { Row }
 import server/db { Page, Tx }
 import server/http { Created }
+import server/row
 import server/verbs { Verbs }
 import ./access { AtShop, Books }
 import ./billing { Line, Unbilled, Week }
@@ -13,6 +14,7 @@ pub fn add_routes(edit router: http.Router<Text>) {
   router.change("POST /shops/:shop/bills", close_bill)
   router.query("GET /shops/:shop/bills", list_bills)
   router.query("GET /shops/:shop/bills/:week", show_bill)
+  router.background(() => access.closing_times().when_due(close_on_time))
 }
 
 // A negative total is owed to the shop.
@@ -30,6 +32,20 @@ fn close_bill(at: AtShop, edit tx: Tx, closing: Closing) -> Created<Bill> {
   }
 
   Created(show_bill(at, edit tx, closing.week))
+}
+
+// This goes forward one week, so after an outage it runs again until it has caught up.
+fn close_on_time(_: Text, edit tx: Tx, shop_id: Str) {
+  books = access.books_for_job(shop_id.to_int() else panic("a shop's id is a number"))
+  closing = row.required(tx.one<Moment>("select bill_closes_at from {books.shop()}"))
+  close(edit tx, books, billing.week_closing_at(closing)) catch billing.Refusal(refusal) {
+    match refusal {
+      :already_closed => {}  // The office has closed it early.
+      :not_over => panic("a week is over before it's due to close")
+    }
+  }
+
+  tx.must_change("update {books.shop()} set bill_closes_at = {closing + billing.week_length}")
 }
 
 data StoredLine is Row { shop_id: Int, week: Week, line: Line }

@@ -1,6 +1,6 @@
 import keys { KeyChecks }
 import tasks
-import server/scenarios { day, move_clock }
+import server/scenarios { becomes_true, consistently, day, kill, move_clock, start }
 import ./scenes {
   bill, close_week, count, declare, deliver, office, saturday, set_price, signed_in, sunday,
   supplied_shop, test_keys, transfer, with_server,
@@ -95,5 +95,39 @@ test "a return that races two closings is credited on exactly one bill" {
     move_clock(day * 7)
     totals = (bill(shop, last_week).json_at("total"), close_week(shop, this_week).json_at("total"))
     expect totals is ("25.00", "0.00") | ("31.00", "-6.00")
+  })
+}
+
+fn bill_count(shop: Int) -> Int { office().get("/shops/{shop}/bills").int_at("items.size") }
+
+test "a week closes by itself as the next Wednesday begins, unless the office has closed it" {
+  with_server(() => {
+    (kiosk, station) = (supplied_shop("Kiosk"), supplied_shop("Station"))
+    move_clock(day * 8 + 14h)  // 23:00 on Tuesday
+    early = close_week(kiosk, this_week)
+    expect consistently(5s, () => bill_count(station) == 0)
+
+    move_clock(1h)
+    expect becomes_true(1m, () => bill_count(station) == 1)
+    expect bill(station, this_week).json_at("total") == "31.00"
+
+    move_clock(day * 7)
+    expect becomes_true(1m, () => bill_count(kiosk) == 2)
+    expect bill(kiosk, this_week).body == early.body
+  })
+}
+
+test "each week that fell due during an outage gets its own bill" {
+  with_server(() => {
+    shop = supplied_shop()
+    _ = set_price("2027-03-08", "1.00")
+    _ = deliver(shop, "2027-03-08", 7)
+    kill()
+    move_clock(day * 24)
+    start([])
+
+    expect becomes_true(1m, () => bill_count(shop) == 3)
+    totals = [this_week, "2027-03-08", "2027-03-15"].map(week => bill(shop, week).json_at("total"))
+    expect totals == ["31.00", "7.00", "0.00"]
   })
 }

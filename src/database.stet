@@ -2,6 +2,7 @@
 import server/db
 import server/db_rules
 import server/idempotency_sql
+import server/jobs_sql
 
 pub type Migrations {}
 
@@ -187,6 +188,14 @@ pub Migrations is db.Schema {
           and least(returned, delivered + transferred) = (
             select coalesce(sum(credited), 0) from bill_line
             where shop_id = stock.shop_id and issue = stock.issue))
+        """,
+    ),
+    jobs_sql.create_calls_table,
+    db.step(
+      "schedule_bills",
+      """
+        alter table shop add column bill_closes_at timestamptz not null;
+        create index shop_by_closing on shop (bill_closes_at, id)
         """,
     ),
   ]

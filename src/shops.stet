@@ -7,6 +7,7 @@ import server/row
 import server/row_ids { Id }
 import server/verbs { Verbs }
 import ./access { AtShop, Shops }
+import ./billing
 import ./values { Copies, Name, Paging }
 
 pub fn add_routes(edit router: http.Router<Text>) {
@@ -20,8 +21,8 @@ pub data Shop is Json, Row { id: Id<Shops>, name: Text, starting_copies: Copies 
 
 fn add_shop(office: Staff<Text>, edit tx: Tx, new: NewShop) -> Created<Shop> {
   Created(row.required(tx.execute_one<Shop>("""
-    insert into {access.all_shops(office)} (name, starting_copies)
-    values ({new.name}, {new.starting_copies}) returning *
+    insert into {access.all_shops(office)} (name, starting_copies, bill_closes_at)
+    values ({new.name}, {new.starting_copies}, {billing.first_closing(Clock.now())}) returning *
     """)))
 }
 
