@@ -1,0 +1,94 @@
+// How many copies a shop should get on one weekday, going by what it sold on that weekday before.
+import sql { Row }
+import time { Date }
+import ./stock { Stock }
+import ./values { Day }
+
+// An issue with no returns looks like a sellout, but its bundle may still be on the way. So it only
+// counts as one once the seller has said so, or it's this many days old.
+const days_to_return = 14
+
+pub data PastDay { issue: Day, stock: Stock, is_declared_sold_out: Bool }
+pub PastDay is Row
+
+fn PastDay.are_sales_known(self, today: Date) -> Bool {
+  @stock.returned > 0 or @is_declared_sold_out or time.days_between(@issue, today) >= days_to_return
+}
+
+// Returns what one more day makes of the quantity.
+fn adjusted(quantity: Int, day: PastDay, today: Date) -> Int {
+  claim result == quantity_after_day(quantity, day, today)
+
+  if not day.are_sales_known(today) { return quantity }
+
+  sold = day.stock.sold()
+  is_sellout = sold == day.stock.received()
+  spare = if is_sellout { sold.ceil_div(5) } else { 1 }
+
+  // After a missed delivery, any copies that other shops lent came too late to show the demand.
+  could_have_sold_more = is_sellout or day.stock.delivered == 0
+  kept = if could_have_sold_more { quantity } else { (quantity + sold).ceil_div(2) }
+  max(kept, sold + spare)
+}
+
+// `days` are those of one weekday, oldest first. They're all used, since if only the latest few
+// were, a sellout could lower the quantity by pushing out a better day.
+pub fn recommended(starting_copies: Int, days: [PastDay], today: Date) -> Int {
+  claim result == quantity_after(starting_copies, days, today)
+
+  var quantity = starting_copies
+  for index, day in days {
+    invariant quantity == quantity_after(starting_copies, days[..index], today)
+
+    quantity = adjusted(quantity, day, today)
+  }
+
+  quantity
+}
+
+// ## Proofs
+
+spec fn quantity_after_day(quantity: Int, day: PastDay, today: Date) -> Int {
+  received = day.stock.delivered + day.stock.transferred
+  sold = max(received - day.stock.returned, 0)
+  if not day.are_sales_known(today) { return quantity }
+  if sold == received { return max(quantity, (sold * 6).ceil_div(5)) }
+  if day.stock.delivered == 0 { return max(quantity, sold + 1) }
+  max((quantity + sold).ceil_div(2), sold + 1)
+}
+
+spec fn quantity_after(start: Int, days: [PastDay], today: Date) -> Int {
+  last = days.last() else return start
+  quantity_after_day(quantity_after(start, days[..days.size - 1], today), last, today)
+}
+
+// Take any history, and put a missed delivery, or a day with no returns, anywhere in it. The shop
+// gets at least as many copies as it would have without that day.
+pub proof fn missed_day_or_sellout_never_lowers(
+  start: Int,
+  history: [PastDay],
+  without_day: [PastDay],
+  index: Size,
+  today: Date,
+) {
+  require index < history.size, without_day == history[..index] + history[index + 1..]
+  require history[index].stock.delivered == 0 or history[index].stock.returned == 0
+  claim recommended(start, history, today) >= recommended(start, without_day, today)
+
+  lead_is_kept(start, history[..index + 1], history[..index], history[index + 1..], today)
+}
+
+proof fn lead_is_kept(start: Int, high: [PastDay], low: [PastDay], later: [PastDay], today: Date) {
+  require quantity_after(start, high, today) >= quantity_after(start, low, today)
+  claim quantity_after(start, high + later, today) >= quantity_after(start, low + later, today)
+
+  if later.size > 0 {
+    lead_is_kept(start, high, low, later[..later.size - 1], today)
+  }
+}
+
+// After a day whose sales are known, a sellout included, the shop gets more than it sold.
+pub proof fn exceeds_the_latest_sales(start: Int, history: [PastDay], last: PastDay, today: Date) {
+  require history.last() == some(last), last.are_sales_known(today), last.stock.received() > 0
+  claim recommended(start, history, today) > last.stock.sold()
+}
