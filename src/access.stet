@@ -12,6 +12,7 @@ import server/jobs_sql
 import server/row_ids
 import server/tables
 import server/verbs
+import ./demand { PastDay }
 
 // ## Callers
 
@@ -216,3 +217,25 @@ pub fn Books.bills(self) -> sql.Writable<Bills, sql.Everyone> {
 pub fn Books.bill_lines(self) -> sql.Writable<BillLines, sql.Everyone> {
   BillLines.rows().restrict_to("shop_id = {@shop_id}")
 }
+
+// ## Sales
+// Whoever sees a shop may have its quantities worked out from these. No route shows them as they
+// are.
+
+pub data ShopDay { shop_id: Int, day: PastDay }
+pub ShopDay is Row
+
+fn sales_of(seen: sql.Rows<Shops>) -> sql.Rows<ShopDay> {
+  """
+    select stock.shop_id, stock.issue, delivered, transferred, returned,
+      exists (
+        select 1 from {BundleLines.rows()}
+        where bundle_line.shop_id = stock.shop_id and bundle_line.issue = stock.issue
+          and bundle_line.source = 'declared' and bundle_line.copies = 0) as is_declared_sold_out
+    from {Stocks.rows()} join {seen} on shop.id = stock.shop_id
+    """
+}
+
+pub fn sales(caller: SignedIn<Text>) -> sql.Rows<ShopDay> { sales_of(shops(caller)) }
+
+pub fn AtShop.sales(self) -> sql.Rows<ShopDay> { sales_of(@shop()) }

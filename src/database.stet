@@ -198,5 +198,9 @@ pub Migrations is db.Schema {
         create index shop_by_closing on shop (bill_closes_at, id)
         """,
     ),
+    db.step(
+      "index_weekdays",
+      "create index stock_by_weekday on stock (shop_id, (extract(isodow from issue)::int), issue)",
+    ),
   ]
 }

@@ -18,6 +18,7 @@ import ./database
 import ./deliveries
 import ./issues
 import ./ledger
+import ./recommendations
 import ./shops
 
 fn add_routes(edit router: http.Router<Text>) {
@@ -28,6 +29,7 @@ fn add_routes(edit router: http.Router<Text>) {
   deliveries.add_routes(edit router)
   bundles.add_routes(edit router)
   bills.add_routes(edit router)
+  recommendations.add_routes(edit router)
   router.health("/healthz", () => true)
 }
 

@@ -1,0 +1,60 @@
+// Each shop's quantities by weekday, and the plan that drivers deliver to. They're worked out when
+// they're asked for, so they take in every correction.
+import json { Json }
+import sql { Row }
+import time { Date }
+import server/db { Page, Tx }
+import server/http { SignedIn }
+import server/row
+import server/verbs { Verbs }
+import ./access { AtShop }
+import ./demand { PastDay }
+import ./values { Copies, Day, Paging }
+
+pub fn add_routes(edit router: http.Router<Text>) {
+  router.query("GET /shops/:shop/recommendations", recommend_week)
+  router.query("GET /delivery-plans/:date", plan_deliveries)
+}
+
+type Weekday = monday | tuesday | wednesday | thursday | friday | saturday | sunday
+
+fn weekday_of(date: Date) -> Weekday { Weekday.all[date.weekday() - 1] }
+
+fn recommend_week(at: AtShop, edit tx: Tx) -> Map<Text, Int> {
+  starting_copies = row.required(tx.one<Int>("select starting_copies from {at.shop()}"))
+  history = tx.all<PastDay>("select * from {at.sales()} order by issue")
+  today = time.date(Clock.now())
+
+  Map.of(Weekday.all, weekday => {
+    days = history.filter(day => weekday_of(day.issue) == weekday)
+    ("{weekday.name}", demand.recommended(starting_copies, days, today))
+  })
+}
+
+data Shop is Row { id: Int, name: Text, starting_copies: Copies }
+data PlannedDelivery is Json { shop_id: Int, name: Text, copies: Int }
+
+fn plan_deliveries(
+  caller: SignedIn<Text>,
+  edit tx: Tx,
+  date: Day,
+  paging: Paging,
+) -> Page<PlannedDelivery> {
+  shops = tx.page<Shop>(access.shops(caller), "id", paging.page())
+  today = time.date(Clock.now())
+
+  // One shop's history is read at a time, so that a long one doesn't hold up other requests.
+  var items = List<PlannedDelivery>()
+  for shop in shops.items {
+    days = tx.all<PastDay>("""
+      select * from {access.sales(caller)}
+      where shop_id = {shop.id} and extract(isodow from issue)::int = {date.weekday()}
+        and issue < {date}
+      order by issue
+      """)
+    copies = demand.recommended(shop.starting_copies, days, today)
+    items.push(PlannedDelivery { shop_id: shop.id, name: shop.name, copies })
+  }
+
+  Page { items, next: shops.next }
+}
