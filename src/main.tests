@@ -1,0 +1,137 @@
+// Runs the whole server against a plain model, which is written from SPEC.md and calls none of the
+// server's code.
+import keys { KeyChecks }
+import time
+import server/scenarios { becomes_true, day, move_clock, wait }
+import ./scenes {
+  bill, close_week, count, declare, deliver, new_shop, office, set_price, sunday, supplied_shop,
+  test_keys, transfer, with_server,
+}
+
+with scenarios
+with Keys, KeyChecks = test_keys()
+
+// Issue n falls in week n.
+const dates: [Str; 3] = ["2027-02-21", "2027-02-22", "2027-03-01"]
+const prices_in_cents = [150, 80, 95]
+
+type Dollars = Decimal(2)
+type ShopId = Int where 1 <= it <= 2
+type IssueNumber = Int where 0 <= it < 3
+type Few = Int where 0 <= it <= 8
+
+// The copies of each issue, if it's mentioned.
+type Mix = [Few?; 3]
+
+type Action =
+  | deliver(ShopId, IssueNumber, Few)
+  | transfer(ShopId, IssueNumber, Few)
+  | declare(ShopId, Mix)
+  | count(bundle: Few, found: Mix)
+  | close_week
+
+type Actions = List<Action> where 8 <= it.size <= 16
+
+data Model {
+  delivered: Map<(Int, Int), Int> = Map(),
+  moved: Map<(Int, Int), Int> = Map(),
+  bundles: List<ModelBundle> = [],
+  bills: List<ModelBill> = [],
+  weeks_closed: Int = 0,
+}
+
+data ModelBundle { id: Int, shop: Int, mix: Mix }
+data ModelBill { shop: Int, week: Text, cents: Int, body: Text }
+
+fn Model.received(self, shop: Int, issue: Int) -> Int {
+  (@delivered.get((shop, issue)) else 0) + (@moved.get((shop, issue)) else 0)
+}
+
+fn Model.sold(self, shop: Int, issue: Int) -> Int {
+  own = @bundles.filter(bundle => bundle.shop == shop)
+  max(@received(shop, issue) - own.sum(bundle => Int(bundle.mix[issue] else 0)), 0)
+}
+
+fn lines_of(mix: Mix) -> List<(Str, Int)> {
+  [0, 1, 2].filter_map(issue => some((dates[issue], Int(try mix[issue]))))
+}
+
+// Each bill has to bring what the shop has paid up to what it has sold so far.
+fn Model.close_next_week(edit self) {
+  if @weeks_closed >= 2 { move_clock(day * 7) }
+  week = "{time.Date.parse("2027-02-15")?.plus_days(7 * @weeks_closed) else panic("it's a date")}"
+  @weeks_closed += 1
+
+  for shop in 1..=2 {
+    issues_so_far = [0, 1, 2].first_items(@weeks_closed)
+    owed = issues_so_far.sum(issue => prices_in_cents[issue] * @sold(shop, issue))
+    cents = owed - @bills.filter(closed => closed.shop == shop).sum(closed => closed.cents)
+    reply = close_week(shop, week)
+    expect reply.json_at("total") == "{Dollars.units(cents)}"
+    @bills.push(ModelBill { shop, week, cents, body: reply.body })
+  }
+}
+
+fn Model.act(edit self, action: Action) {
+  match action {
+    :deliver(shop, issue, copies) => {
+      is_possible = copies + (@moved.get((shop, issue)) else 0) >= 0
+      expect deliver(shop, dates[issue], copies).status() == if is_possible { 204 } else { 409 }
+      if is_possible { @delivered[(shop, issue)] = copies }
+    }
+    :transfer(shop, issue, copies) => {
+      status = if copies == 0 { 400 } else if copies > @received(shop, issue) { 409 } else { 201 }
+      expect transfer(shop, 3 - shop, dates[issue], copies).status() == status
+      if status != 201 { return }
+      @moved.get_or_insert((shop, issue), 0) -= copies
+      @moved.get_or_insert((3 - shop, issue), 0) += copies
+    }
+    :declare(shop, mix) => {
+      reply = declare(shop, lines_of(mix))
+      expect reply.status() == if lines_of(mix).is_empty() { 400 } else { 201 }
+      if reply.status() == 201 {
+        @bundles.push(ModelBundle { id: reply.int_at("id"), shop, mix })
+      }
+    }
+    :count(number, found) => if not @bundles.is_empty() {
+      index = number % @bundles.size
+      edit bundle = @bundles[index]
+      expect count(bundle.shop, bundle.id, lines_of(found)).status() == 200
+      bundle.mix = found
+    }
+    :close_week => @close_next_week()
+  }
+}
+
+test "whatever is reported and when, bills add up to sales and never change" (actions: Actions) {
+  set_time_limit(5m)
+  with_server(() => {
+    expect [new_shop(), new_shop()] == [1, 2]
+    var model = Model {}
+    for issue in 0..3 {
+      _ = set_price(dates[issue], "{Dollars.units(prices_in_cents[issue])}")
+      model.act(:deliver(1, issue, 6))
+    }
+
+    for action in actions { model.act(action) }
+    for _ in 0..3 { model.close_next_week() }
+    for closed in model.bills { expect bill(closed.shop, closed.week).body == closed.body }
+  })
+}
+
+test "whatever fails as a week closes, its bill is whole and nothing is billed again" {
+  set_time_limit(5m)
+  with_server(() => {
+    shop = supplied_shop()
+    _ = declare(shop, [(sunday, 4)])
+    simulate(() => {
+      move_clock(day * 9)
+      wait(3s)
+    })
+
+    move_clock(day * 7)
+    expect becomes_true(20m, () => bill(shop, "2027-03-08").end is :status(200))
+    expect bill(shop, "2027-03-01").json_at("total") == "25.00"
+    expect bill(shop, "2027-03-08").int_at("lines.size") == 0
+  })
+}
