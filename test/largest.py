@@ -1,0 +1,91 @@
+#!/usr/bin/env python3
+"""Runs two copies of the built server on one database, with the largest requests and with races."""
+import json
+import os
+import subprocess
+import time
+import urllib.error
+import urllib.request
+from concurrent.futures import ThreadPoolExecutor
+from datetime import date, timedelta
+from decimal import Decimal
+
+TOKEN = "a token that only this test uses"
+PORTS = [int(os.environ["PORT"]), int(os.environ["PORT"]) + 1]
+MAX_COPIES = MAX_PRICE = 100_000
+ISSUES = [str(date(2024, 1, 1) + timedelta(days)) for days in range(366)]
+
+
+def call(method, path, body=None, server=0):
+    request = urllib.request.Request(
+        f"http://127.0.0.1:{PORTS[server]}{path}",
+        method=method,
+        data=None if body is None else json.dumps(body).encode(),
+        headers={"authorization": f"Bearer {TOKEN}", "content-type": "application/json"},
+    )
+    with urllib.request.urlopen(request, timeout=60) as reply:
+        return json.loads(reply.read() or "null", parse_float=Decimal)
+
+
+def wait_until_up(server):
+    for _ in range(300):
+        try:
+            return call("GET", "/shops", server=server)
+        except urllib.error.URLError:
+            time.sleep(0.1)
+    raise SystemExit("the server didn't start")
+
+
+def new_shop():
+    return call("POST", "/shops", {"name": "é" * 100, "starting_copies": MAX_COPIES})["id"]
+
+
+def check_largest_bundle_and_bill():
+    shop = f"/shops/{new_shop()}"
+    for issue in ISSUES:
+        call("PUT", f"/issues/{issue}", {"price": MAX_PRICE})
+        call("PUT", f"{shop}/deliveries/{issue}", {"copies": MAX_COPIES})
+
+    charged = call("POST", f"{shop}/bills", {"week": "2024-12-30"})
+    assert charged["total"] == len(ISSUES) * MAX_COPIES * MAX_PRICE
+    assert call("GET", f"{shop}/recommendations")["monday"] == 120_000
+    assert call("GET", "/delivery-plans/2025-01-06")["items"][0]["copies"] == 120_000
+
+    bundle = call("POST", f"{shop}/bundles", {"declared": dict.fromkeys(ISSUES, MAX_COPIES - 1)})
+    counted = {"counted": dict.fromkeys(ISSUES, MAX_COPIES)}
+    call("PUT", f"{shop}/bundles/{bundle['id']}/count", counted)
+    assert call("POST", f"{shop}/bills", {"week": "2025-01-06"})["total"] == -charged["total"]
+    assert call("GET", f"{shop}/bills/2024-12-30", server=1) == charged
+
+
+def check_races():
+    shop, neighbor, issue = f"/shops/{new_shop()}", new_shop(), ISSUES[0]
+    call("PUT", f"{shop}/deliveries/{issue}", {"copies": 100})
+
+    def return_two_and_move_one(turn):
+        call("POST", f"{shop}/bundles", {"declared": {issue: 2}}, turn % 2)
+        moved = {"to_shop_id": neighbor, "issue": issue, "copies": 1}
+        call("POST", f"{shop}/transfers", moved, turn % 2)
+
+    with ThreadPoolExecutor(8) as pool:
+        list(pool.map(return_two_and_move_one, range(40)))
+
+    [standing] = call("GET", f"{shop}/issues")["items"]
+    assert (standing["received"], standing["returned"], standing["credited"]) == (60, 80, 60)
+
+
+servers = [
+    subprocess.Popen(
+        [os.environ["PROGRAM"]], env={**os.environ, "PORT": str(port), "ADMIN_TOKEN": TOKEN}
+    )
+    for port in PORTS
+]
+try:
+    wait_until_up(0)
+    wait_until_up(1)
+    check_largest_bundle_and_bill()
+    check_races()
+finally:
+    for process in servers:
+        process.terminate()
+        process.wait()
