@@ -3,15 +3,16 @@ import error
 import json { Json }
 import sql { Row }
 import server/auth
-import server/db { Tx }
+import server/db { Page, Tx }
 import server/http { Created, Staff }
 import server/row
 import server/verbs { Verbs }
 import ./access { Role }
-import ./values { Name }
+import ./values { Name, Paging }
 
 pub fn add_routes(edit router: http.Router<Text>) {
   router.change("POST /accounts", add_account)
+  router.read("GET /accounts", list_accounts)
 
   // A token is never stored, so a retry can't be sent the same one. It gets a new one.
   router.change("POST /accounts/:id/token", replace_token, key: :ignored)
@@ -34,6 +35,12 @@ fn add_account(office: Staff<Text>, edit tx: Tx, new: NewAccount) -> Created<Add
     insert into {access.accounts(office)} (name, role, shop_id)
     values ({new.name}, {new.role}, {new.shop_id}) returning id
     """)))
+}
+
+data Account is Json, Row { id: Int, name: Text, role: Role, shop_id: Int? }
+
+fn list_accounts(office: Staff<Text>, paging: Paging) -> Page<Account> {
+  db.page<Account>(access.accounts(office), "id", paging.page())
 }
 
 // The account's last token stops working. `must_change` fails with 404 if no row matches.

@@ -23,5 +23,7 @@ test "a seller's account names a shop, and no other does" {
     expect office().post("/accounts", `{"name":"a","role":"depot","shop_id":1}`).status() == 400
     expect office().post("/accounts", `{"name":"a","role":"seller","shop_id":2}`).status() == 404
     expect office().post("/accounts", `{"name":"a","role":"seller","shop_id":1}`).status() == 201
+    expect office().get("/accounts").json_at("items.1")
+      == `{"id":2,"name":"a","role":"seller","shop_id":1}`
   })
 }
