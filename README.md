@@ -1,3 +1,62 @@
 # Unsold Newspaper Credits
 
-A newspaper's circulation service: an HTTP API on Postgres. SPEC.md says what it's for.
+A newspaper's circulation service, as an HTTP API on Postgres. Drivers record deliveries and transfers, sellers declare bundles of unsold copies, and the depot counts some of them. The service credits returns by issue, closes each shop's weekly bill, and recommends its deliveries by weekday. NOTES.md has the rules and the open questions.
+
+## Running it
+
+    stet build
+    export ADMIN_TOKEN=$(openssl rand -hex 16)
+    kit/bin/with-database tmp/main &
+
+That serves http://127.0.0.1:8080 on a development database, and needs Postgres 14 or later to be installed. For a database of your own, set `DATABASE_URL` and run `tmp/main`, which creates its tables. `HOST` and `PORT` change the address, and `HOSTS` lists the names that it answers to. Several copies can share a database.
+
+`ADMIN_TOKEN` signs in the office. This supplies 20 copies, has 6 declared and 5 counted, and bills 12.00 for the other 15:
+
+    api() { curl -s -X "$1" "127.0.0.1:8080$2" -H "Authorization: Bearer $ADMIN_TOKEN" ${3:+--json} ${3:+"$3"}; echo; }
+    api POST /shops '{"name": "Station kiosk", "starting_copies": 20}'
+    api PUT /issues/2026-12-26 '{"price": 0.80}'
+    api PUT /shops/1/deliveries/2026-12-26 '{"copies": 20}'
+    api POST /shops/1/bundles '{"declared": {"2026-12-26": 6}}'
+    api PUT /shops/1/bundles/1/count '{"counted": {"2026-12-26": 5}}'
+    api POST /shops/1/bills '{"week": "2026-12-21"}'
+    api GET /shops/1/recommendations
+
+## Routes
+
+An account's role is `seller`, `driver`, `depot` or `office`. The office may use every route, and a seller reaches only their own shop.
+
+| Route | Who | What it takes or gives |
+|-|-|-|
+| `POST /accounts` | office | `{name, role}`, and a seller's `shop_id` |
+| `GET /accounts` | office | |
+| `POST /accounts/:id/token` | office | A new bearer token, which ends the last one |
+| `POST /shops` | office | `{name, starting_copies}` |
+| `GET /shops`, `GET /shops/:shop` | all | |
+| `PUT /issues/:date` | office | `{price}` that shops pay for a copy |
+| `GET /issues` | all | |
+| `PUT /shops/:shop/deliveries/:issue` | driver | `{copies}` in all, replacing any earlier figure. 0 is a missed delivery |
+| `POST /shops/:shop/transfers` | driver | `{to_shop_id, issue, copies}` |
+| `GET /shops/:shop/transfers` | seller, driver | Both in and out |
+| `POST /shops/:shop/bundles` | seller, depot | `{declared: {date: copies}}`. 0 declares a sellout |
+| `PUT /shops/:shop/bundles/:id/count` | depot | `{counted: {date: copies}}` for the whole bundle |
+| `GET /shops/:shop/bundles`, `…/bundles/:id` | seller, depot | What was declared and counted |
+| `GET /shops/:shop/issues` | seller | Copies delivered, received, returned, credited and sold |
+| `POST /shops/:shop/bills` | office | `{week}`, a Monday. Closes a finished week without waiting for Wednesday |
+| `GET /shops/:shop/bills`, `…/bills/:week` | seller | A line for each issue. A negative total is owed to the shop |
+| `GET /shops/:shop/recommendations` | all | Copies for each weekday |
+| `GET /delivery-plans/:date` | all | Copies for each shop on that day |
+
+Send an `Idempotency-Key` header with a bundle or a transfer, so that a retry within a day isn't recorded twice. A list gives up to 100 `items`, and a `next` to pass as `?after=`. A refusal has an `error`, and may have a `code`. A number of copies or a price can be up to 100,000, and a bundle can mix up to 366 issues.
+
+## What's proved, and what isn't
+
+**Proved,** of the calculations, whenever they return:
+- A shop's credit for an issue is the lesser of what it sent back and what it received after transfers. It can't pass on more than it had.
+- An issue's line on a bill brings what the shop has been billed to exactly the price of the copies that it sold, and never leaves more credited than charged.
+- A count's corrections leave each issue in the bundle at what was counted.
+- A missed delivery or a sellout, anywhere in a weekday's history, leaves the quantity at least as high as it would be without that day.
+- If a shop had copies on the latest day, and its sales are known, the quantity is more than it sold.
+
+**Checked by the database** at each commit: a closed bill never changes and adds up; each line is at its issue's price, which can't change once it's charged; and a shop's totals agree with its transfers, bundles and bills.
+
+**Only tested:** reading the right rows for those calculations and saving their answers; which week an issue is billed in, and when that closes; when a day's sales count as known; who may do what; and races, retries and crashes. One test runs random sequences of requests against a plain model of the bills.
