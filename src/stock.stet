@@ -28,7 +28,7 @@ pub fn Stock.credited(self) -> Int {
 }
 
 pub fn Stock.sold(self) -> Int {
-  claim 0 <= result <= @delivered + @transferred
+  claim result == max(@delivered + @transferred - @returned, 0)
 
   @received() - @credited()
 }
