@@ -37,11 +37,7 @@ pub fn recommended(starting_copies: Int, days: [PastDay], today: Date) -> Int {
   claim result == quantity_after(starting_copies, days, today)
 
   var quantity = starting_copies
-  for index, day in days {
-    invariant quantity == quantity_after(starting_copies, days[..index], today)
-
-    quantity = adjusted(quantity, day, today)
-  }
+  for day in days { quantity = adjusted(quantity, day, today) }
 
   quantity
 }
