@@ -202,5 +202,26 @@ pub Migrations is db.Schema {
       "index_weekdays",
       "create index stock_by_weekday on stock (shop_id, (extract(isodow from issue)::int), issue)",
     ),
+    // These two hold whether or not the stock is marked as billed. They're on the lines, so that a
+    // delivery or a return doesn't have to check them.
+    db_rules.always(
+      "credits_stay_within_charges",
+      "bill_line",
+      """
+        (select sum(so_far.credited) between 0 and sum(so_far.charged) from bill_line so_far
+          where so_far.shop_id = bill_line.shop_id and so_far.issue = bill_line.issue
+            and so_far.week <= bill_line.week)
+        """,
+    ),
+    // A late record may lower what was received, so this can only hold as a line is added.
+    db_rules.on_insert(
+      "charges_stay_within_stock",
+      "bill_line",
+      """
+        (select sum(charged) from bill_line where shop_id = new.shop_id and issue = new.issue)
+          <= (select delivered + transferred from stock
+            where shop_id = new.shop_id and issue = new.issue)
+        """,
+    ),
   ]
 }

@@ -50,3 +50,35 @@ test "the database keeps stock in step with transfers, bundles and bills" {
       .contains("at_the_issue_price")
   })
 }
+
+// Adds a bill that adds up, with one line for Sunday's issue.
+fn refusal_of_bill(shop: Int, week: Str, charged: Int, credited: Int) -> Text {
+  refusal_of("""
+    with added as (
+      insert into bill
+      values ({shop}, {week}::text::date, now(), 1, 1.5 * {charged - credited}::bigint) returning *)
+    insert into bill_line
+    select shop_id, week, '2027-02-28', 1.5, {charged}, {credited}, total from added
+    """)
+}
+
+test "the database holds credits to charges, and charges to stock, while stock is unbilled" {
+  with_billed_shop(() => {
+    // The kiosk has been charged for 9 copies and credited for 2. The station has 11, and no bill.
+    (kiosk, station, next_week) = (1, 2, "2027-03-01")
+    expect declare(kiosk, [(sunday, 20)]).status() == 201
+
+    for (charged, credited) in [(0, 8), (-8, 0), (0, -3)] {
+      expect refusal_of_bill(kiosk, next_week, charged, credited)
+        .contains("credits_stay_within_charges")
+    }
+
+    // Neither a later bill's charges nor another shop's can cover a credit.
+    expect refusal_of_bill(kiosk, "2027-02-08", 0, 1).contains("credits_stay_within_charges")
+    expect refusal_of_bill(station, next_week, 0, 1).contains("credits_stay_within_charges")
+
+    expect refusal_of_bill(kiosk, next_week, 1, 8).contains("charges_stay_within_stock")
+    expect refusal_of_bill(kiosk, next_week, 0, 7) == "it was saved"
+    expect refusal_of_bill(station, next_week, 11, 11) == "it was saved"
+  })
+}
