@@ -27,3 +27,11 @@ test "a week closes once, after its Sunday" {
   expect refusal(week, week, midnight) == :already_closed
   expect refusal(week, next, midnight) == :already_closed
 }
+
+test "a shop's first closing is on the Wednesday after the week in which it was added" {
+  monday = date("2028-01-03").start_of_day()
+  closing = first_closing(monday - 1ms)
+  expect closing == date("2028-01-05").start_of_day()
+  expect week_closing_at(closing) == date("2027-12-27")
+  expect first_closing(monday) == next_closing(closing)
+}

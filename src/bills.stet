@@ -45,7 +45,7 @@ fn close_on_time(_: Text, edit tx: Tx, shop_id: Str) {
     }
   }
 
-  tx.must_change("update {books.shop()} set bill_closes_at = {closing + billing.week_length}")
+  tx.must_change("update {books.shop()} set bill_closes_at = {billing.next_closing(closing)}")
 }
 
 data StoredLine is Row { shop_id: Int, week: Week, line: Line }
