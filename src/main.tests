@@ -1,5 +1,6 @@
 // Runs the whole server against a plain model, which is written from SPEC.md and calls none of the
 // server's code.
+import json { Json }
 import keys { KeyChecks }
 import time
 import server/scenarios { becomes_true, day, move_clock, wait }
@@ -37,19 +38,60 @@ data Model {
   moved: Map<(Int, Int), Int> = Map(),
   bundles: List<ModelBundle> = [],
   bills: List<ModelBill> = [],
+  billed: Map<(Int, Int), Standing> = Map(),  // Where each stood at its shop's latest bill.
   weeks_closed: Int = 0,
 }
 
 data ModelBundle { id: Int, shop: Int, mix: Mix }
 data ModelBill { shop: Int, week: Text, cents: Int, body: Text }
 
+// A bill's line and a shop's standing on an issue, as the API shows them.
+data Line is Json { issue: Text, price: Dollars, charged: Int, credited: Int, amount: Dollars }
+
+data Standing is Json {
+  issue: Text,
+  price: Dollars,
+  delivered: Int,
+  received: Int,
+  returned: Int,
+  credited: Int,
+  sold: Int,
+}
+
 fn Model.received(self, shop: Int, issue: Int) -> Int {
   (@delivered.get((shop, issue)) else 0) + (@moved.get((shop, issue)) else 0)
 }
 
-fn Model.sold(self, shop: Int, issue: Int) -> Int {
+fn Model.standing(self, shop: Int, issue: Int) -> Standing {
   own = @bundles.filter(bundle => bundle.shop == shop)
-  max(@received(shop, issue) - own.sum(bundle => Int(bundle.mix[issue] else 0)), 0)
+  (received, returned) = (@received(shop, issue), own.sum(bundle => Int(bundle.mix[issue] else 0)))
+  Standing {
+    issue: dates[issue],
+    price: Dollars.units(prices_in_cents[issue]),
+    delivered: @delivered.get((shop, issue)) else 0,
+    received,
+    returned,
+    credited: min(returned, received),
+    sold: max(received - returned, 0),
+  }
+}
+
+fn Standing.has_copies(self) -> Bool { @delivered > 0 or @received > 0 or @returned > 0 }
+
+fn Model.check_standings(self, shop: Int) {
+  listed = json.decode<List<Standing>>(office().get("/shops/{shop}/issues").json_at("items"))
+  expected = List.filled_by(dates.size, issue => @standing(shop, issue)).reversed()
+  expect listed == expected.filter(standing => standing.has_copies() or listed.has(standing))
+}
+
+// What has changed since the shop's last bill, if anything.
+fn Model.next_line(self, shop: Int, issue: Int) -> Line? {
+  (now, before) = (@standing(shop, issue), @billed.get((shop, issue)))
+  charged = now.received - (before?.received else 0)
+  credited = now.credited - (before?.credited else 0)
+  if charged == 0 and credited == 0 { return none }
+  amount = now.price * (now.sold - (before?.sold else 0))
+  Line { issue: now.issue, price: now.price, charged, credited, amount }
 }
 
 fn lines_of(mix: Mix) -> List<(Str, Int)> {
@@ -64,10 +106,14 @@ fn Model.close_next_week(edit self) {
 
   for shop in 1..=2 {
     issues_so_far = [0, 1, 2].first_items(@weeks_closed)
-    owed = issues_so_far.sum(issue => prices_in_cents[issue] * @sold(shop, issue))
+    owed = issues_so_far.sum(issue => prices_in_cents[issue] * @standing(shop, issue).sold)
     cents = owed - @bills.filter(closed => closed.shop == shop).sum(closed => closed.cents)
     reply = close_week(shop, week)
     expect reply.json_at("total") == "{Dollars.units(cents)}"
+    expect json.decode<List<Line>>(reply.json_at("lines"))
+      == issues_so_far.filter_map(issue => @next_line(shop, issue))
+
+    for issue in issues_so_far { @billed[(shop, issue)] = @standing(shop, issue) }
     @bills.push(ModelBill { shop, week, cents, body: reply.body })
   }
 }
@@ -113,7 +159,11 @@ test "whatever is reported and when, bills add up to sales and never change" (ac
       model.act(:deliver(1, issue, 6))
     }
 
-    for action in actions { model.act(action) }
+    for action in actions {
+      model.act(action)
+      for shop in 1..=2 { model.check_standings(shop) }
+    }
+
     for _ in 0..3 { model.close_next_week() }
     for closed in model.bills { expect bill(closed.shop, closed.week).body == closed.body }
   })
