@@ -3,7 +3,7 @@
 import json { Json }
 import keys { KeyChecks }
 import time
-import server/scenarios { becomes_true, day, move_clock, wait }
+import server/scenarios { Reply, becomes_true, day, move_clock, wait }
 import ./scenes {
   bill, close_week, count, declare, deliver, new_shop, office, set_price, sunday, supplied_shop,
   test_keys, transfer, with_server,
@@ -12,26 +12,39 @@ import ./scenes {
 with scenarios
 with Keys, KeyChecks = test_keys()
 
-// Issue n falls in week n.
-const dates: [Str; 3] = ["2027-02-21", "2027-02-22", "2027-03-01"]
-const prices_in_cents = [150, 80, 95]
+// The issues are on Sundays and Mondays, either side of a week's end. The last isn't out at first.
+const dates: [Str; 5] = ["2027-02-21", "2027-02-22", "2027-02-28", "2027-03-01", "2027-03-07"]
+const prices_in_cents = [150, 80, 160, 95, 0]
+
+// The model counts days from the Monday on which the clock starts.
+const issue_days = [-8, -7, -1, 0, 6]
+
+fn date_of(day_number: Int) -> Text {
+  "{time.Date.parse("2027-03-01")?.plus_days(day_number) else panic("it's a date")}"
+}
+
+fn issues_before(day_number: Int) -> List<Int> {
+  List.filled_by(issue_days.count(issue_day => issue_day < day_number), issue => Int(issue))
+}
 
 type Dollars = Decimal(2)
 type ShopId = Int where 1 <= it <= 2
-type IssueNumber = Int where 0 <= it < 3
+type IssueNumber = Int where 0 <= it < 5
 type Few = Int where 0 <= it <= 8
+type Weeks = Int where 0 <= it <= 2
 
 // The copies of each issue, if it's mentioned.
-type Mix = [Few?; 3]
+type Mix = [Few?; 5]
 
 type Action =
   | deliver(ShopId, IssueNumber, Few)
   | transfer(ShopId, IssueNumber, Few)
   | declare(ShopId, Mix)
   | count(bundle: Few, found: Mix)
-  | close_week
+  | close_week(shop: ShopId, since_last: Weeks)
+  | pass_days(Few)
 
-type Actions = List<Action> where 8 <= it.size <= 16
+type Actions = List<Action> where 8 <= it.size <= 24
 
 data Model {
   delivered: Map<(Int, Int), Int> = Map(),
@@ -39,11 +52,11 @@ data Model {
   bundles: List<ModelBundle> = [],
   bills: List<ModelBill> = [],
   billed: Map<(Int, Int), Standing> = Map(),  // Where each stood at its shop's latest bill.
-  weeks_closed: Int = 0,
+  today: Int = 0,
 }
 
 data ModelBundle { id: Int, shop: Int, mix: Mix }
-data ModelBill { shop: Int, week: Text, cents: Int, body: Text }
+data ModelBill { shop: Int, monday: Int, cents: Int, body: Text }
 
 // A bill's line and a shop's standing on an issue, as the API shows them.
 data Line is Json { issue: Text, price: Dollars, charged: Int, credited: Int, amount: Dollars }
@@ -95,27 +108,46 @@ fn Model.next_line(self, shop: Int, issue: Int) -> Line? {
 }
 
 fn lines_of(mix: Mix) -> List<(Str, Int)> {
-  [0, 1, 2].filter_map(issue => some((dates[issue], Int(try mix[issue]))))
+  [0, 1, 2, 3, 4].filter_map(issue => some((dates[issue], Int(try mix[issue]))))
 }
 
 // Each bill has to bring what the shop has paid up to what it has sold so far.
-fn Model.close_next_week(edit self) {
-  if @weeks_closed >= 2 { move_clock(day * 7) }
-  week = "{time.Date.parse("2027-02-15")?.plus_days(7 * @weeks_closed) else panic("it's a date")}"
-  @weeks_closed += 1
+fn Model.add_bill(edit self, shop: Int, monday: Int, reply: Reply) {
+  issues = issues_before(monday + 7)
+  owed = issues.sum(issue => prices_in_cents[issue] * @standing(shop, issue).sold)
+  cents = owed - @bills.filter(closed => closed.shop == shop).sum(closed => closed.cents)
+  expect reply.json_at("total") == "{Dollars.units(cents)}"
+  expect json.decode<List<Line>>(reply.json_at("lines"))
+    == issues.filter_map(issue => @next_line(shop, issue))
+
+  for issue in issues { @billed[(shop, issue)] = @standing(shop, issue) }
+  @bills.push(ModelBill { shop, monday, cents, body: reply.body })
+}
+
+fn Model.is_closed(self, shop: Int, monday: Int) -> Bool {
+  @bills.any(closed => closed.shop == shop and closed.monday >= monday)
+}
+
+// Each Wednesday closes the week before, from the one in which the shops were added.
+fn Model.pass_days(edit self, days: Int) {
+  @today += days
+  move_clock(day * days)
+  wait(5s)
 
   for shop in 1..=2 {
-    issues_so_far = [0, 1, 2].first_items(@weeks_closed)
-    owed = issues_so_far.sum(issue => prices_in_cents[issue] * @standing(shop, issue).sold)
-    cents = owed - @bills.filter(closed => closed.shop == shop).sum(closed => closed.cents)
-    reply = close_week(shop, week)
-    expect reply.json_at("total") == "{Dollars.units(cents)}"
-    expect json.decode<List<Line>>(reply.json_at("lines"))
-      == issues_so_far.filter_map(issue => @next_line(shop, issue))
+    for monday in 0..=(@today - 9) by 7 {
+      if not @is_closed(shop, monday) { @add_bill(shop, monday, bill(shop, date_of(monday))) }
+    }
 
-    for issue in issues_so_far { @billed[(shop, issue)] = @standing(shop, issue) }
-    @bills.push(ModelBill { shop, week, cents, body: reply.body })
+    expect office().get("/shops/{shop}/bills").int_at("items.size")
+      == @bills.count(closed => closed.shop == shop)
   }
+}
+
+// A bundle that names a future issue is refused, and is then sent again without it.
+fn Model.without_future(self, take mix: Mix) -> Mix {
+  for issue in issues_before(@today + 1).size..mix.size { mix[issue] = none }
+  mix
 }
 
 fn Model.act(edit self, action: Action) {
@@ -132,20 +164,33 @@ fn Model.act(edit self, action: Action) {
       @moved.get_or_insert((shop, issue), 0) -= copies
       @moved.get_or_insert((3 - shop, issue), 0) += copies
     }
-    :declare(shop, mix) => {
+    :declare(shop, sent) => {
+      mix = @without_future(sent)
+      if mix != sent { expect declare(shop, lines_of(sent)).status() == 400 }
       reply = declare(shop, lines_of(mix))
       expect reply.status() == if lines_of(mix).is_empty() { 400 } else { 201 }
       if reply.status() == 201 {
         @bundles.push(ModelBundle { id: reply.int_at("id"), shop, mix })
       }
     }
-    :count(number, found) => if not @bundles.is_empty() {
-      index = number % @bundles.size
+    :count(number, sent) => if not @bundles.is_empty() {
+      (index, found) = (number % @bundles.size, @without_future(sent))
       edit bundle = @bundles[index]
+      if found != sent {
+        expect count(bundle.shop, bundle.id, lines_of(sent)).status() == 400
+      }
+
       expect count(bundle.shop, bundle.id, lines_of(found)).status() == 200
       bundle.mix = found
     }
-    :close_week => @close_next_week()
+    :close_week(shop, weeks) => {
+      monday = (@bills.last_where(closed => closed.shop == shop)?.monday else -14) + 7 * weeks
+      reply = close_week(shop, date_of(monday))
+      is_possible = not @is_closed(shop, monday) and @today >= monday + 7
+      expect reply.status() == if is_possible { 201 } else { 409 }
+      if is_possible { @add_bill(shop, monday, reply) }
+    }
+    :pass_days(days) => @pass_days(days)
   }
 }
 
@@ -154,7 +199,7 @@ test "whatever is reported and when, bills add up to sales and never change" (ac
   with_server(() => {
     expect [new_shop(), new_shop()] == [1, 2]
     var model = Model {}
-    for issue in 0..3 {
+    for issue in 0..dates.size {
       _ = set_price(dates[issue], "{Dollars.units(prices_in_cents[issue])}")
       model.act(:deliver(1, issue, 6))
     }
@@ -164,8 +209,10 @@ test "whatever is reported and when, bills add up to sales and never change" (ac
       for shop in 1..=2 { model.check_standings(shop) }
     }
 
-    for _ in 0..3 { model.close_next_week() }
-    for closed in model.bills { expect bill(closed.shop, closed.week).body == closed.body }
+    model.pass_days(16)
+    for closed in model.bills {
+      expect bill(closed.shop, date_of(closed.monday)).body == closed.body
+    }
   })
 }
 
