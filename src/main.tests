@@ -1,5 +1,5 @@
-// Runs the whole server against a plain model, which is written from SPEC.md and calls none of the
-// server's code.
+// Runs the whole server against a plain model, which is written from SPEC.md and NOTES.md, and
+// calls none of the server's code.
 import json { Json }
 import keys { KeyChecks }
 import time
@@ -15,9 +15,13 @@ with Keys, KeyChecks = test_keys()
 // The issues are on Sundays and Mondays, either side of a week's end. The last isn't out at first.
 const dates: [Str; 5] = ["2027-02-21", "2027-02-22", "2027-02-28", "2027-03-01", "2027-03-07"]
 const prices_in_cents = [150, 80, 160, 95, 0]
+const starting_copies = [7, 2]
 
 // The model counts days from the Monday on which the clock starts.
 const issue_days = [-8, -7, -1, 0, 6]
+
+// Each issue's own day, and then a Monday, a Tuesday and a Sunday that have no issue yet.
+const planned_days = [-8, -7, -1, 0, 6, 7, 8, 13]
 
 fn date_of(day_number: Int) -> Text {
   "{time.Date.parse("2027-03-01")?.plus_days(day_number) else panic("it's a date")}"
@@ -55,7 +59,7 @@ data Model {
   today: Int = 0,
 }
 
-data ModelBundle { id: Int, shop: Int, mix: Mix }
+data ModelBundle { id: Int, shop: Int, declared: Mix, mix: Mix }
 data ModelBill { shop: Int, monday: Int, cents: Int, body: Text }
 
 // A bill's line and a shop's standing on an issue, as the API shows them.
@@ -144,6 +148,41 @@ fn Model.pass_days(edit self, days: Int) {
   }
 }
 
+// What a shop should get on a day, going by the earlier issues of that weekday, as NOTES.md says.
+fn Model.quantity(self, shop: Int, day_number: Int) -> Int {
+  var quantity = starting_copies[shop - 1]
+  for issue in issues_before(day_number) {
+    if (day_number - issue_days[issue]) % 7 != 0 { continue }
+    Standing { delivered, received, returned, sold, .. } = @standing(shop, issue)
+    is_declared = @bundles.any(bundle => bundle.shop == shop and bundle.declared[issue] == 0)
+    if returned == 0 {
+      if is_declared or @today - issue_days[issue] >= 14 {
+        while quantity * 5 < sold * 6 { quantity += 1 }
+      }
+    } else if received > 0 {
+      if delivered > 0 and quantity > sold { quantity -= (quantity - sold) / 2 }
+      if quantity <= sold { quantity = sold + 1 }
+    }
+  }
+
+  quantity
+}
+
+// These are the quantities for a week that's after every issue.
+fn Model.check_quantities(self, shop: Int) {
+  reply = office().get("/shops/{shop}/recommendations")
+  for offset, name in "monday tuesday wednesday thursday friday saturday sunday".words().list() {
+    expect reply.int_at(name) == @quantity(shop, 7 + offset)
+  }
+}
+
+fn Model.check_plan(self, day_number: Int) {
+  plan = office().get("/delivery-plans/{date_of(day_number)}")
+  for shop in 1..=2 {
+    expect plan.int_at("items.{shop - 1}.copies") == @quantity(shop, day_number)
+  }
+}
+
 // A bundle that names a future issue is refused, and is then sent again without it.
 fn Model.without_future(self, take mix: Mix) -> Mix {
   for issue in issues_before(@today + 1).size..mix.size { mix[issue] = none }
@@ -170,7 +209,7 @@ fn Model.act(edit self, action: Action) {
       reply = declare(shop, lines_of(mix))
       expect reply.status() == if lines_of(mix).is_empty() { 400 } else { 201 }
       if reply.status() == 201 {
-        @bundles.push(ModelBundle { id: reply.int_at("id"), shop, mix })
+        @bundles.push(ModelBundle { id: reply.int_at("id"), shop, declared: mix, mix })
       }
     }
     :count(number, sent) => if not @bundles.is_empty() {
@@ -194,22 +233,27 @@ fn Model.act(edit self, action: Action) {
   }
 }
 
-test "whatever is reported and when, bills add up to sales and never change" (actions: Actions) {
+test "whatever is reported and when, bills and quantities follow the sales" (actions: Actions) {
   set_time_limit(5m)
   with_server(() => {
-    expect [new_shop(), new_shop()] == [1, 2]
+    expect starting_copies.map(copies => new_shop(starting_copies: copies)) == [1, 2]
     var model = Model {}
     for issue in 0..dates.size {
       _ = set_price(dates[issue], "{Dollars.units(prices_in_cents[issue])}")
       model.act(:deliver(1, issue, 6))
     }
 
-    for action in actions {
+    for step, action in actions {
       model.act(action)
-      for shop in 1..=2 { model.check_standings(shop) }
+      model.check_plan(planned_days[step % planned_days.size])
+      for shop in 1..=2 {
+        model.check_standings(shop)
+        model.check_quantities(shop)
+      }
     }
 
     model.pass_days(16)
+    for day_number in planned_days { model.check_plan(day_number) }
     for closed in model.bills {
       expect bill(closed.shop, date_of(closed.monday)).body == closed.body
     }

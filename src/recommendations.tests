@@ -62,3 +62,30 @@ test "the plan has each shop's next delivery, and shows a seller only their own"
     expect signed_in("sam", "seller", station).get(path).json_at("items") == rest
   })
 }
+
+fn planned(date: Str) -> Int {
+  office().get("/delivery-plans/{date}").int_at("items.0.copies")
+}
+
+fn record_day(shop: Int, issue: Str, delivered: Int, returned: Int) {
+  expect set_price(issue, "0.80").status() == 200
+  expect deliver(shop, issue, delivered).status() == 204
+  expect declare(shop, [(issue, returned)]).status() == 201
+}
+
+test "a day's plan follows the earlier days of its weekday by date, however they were recorded" {
+  with_server(() => {
+    shop = new_shop()
+    record_day(shop, "2027-02-27", 20, 15)
+    record_day(shop, "2027-02-06", 50, 10)
+    record_day(shop, "2027-02-20", 0, 0)
+    record_day(shop, "2027-02-14", 90, 0)  // a Sunday
+    record_day(shop, "2027-02-13", 41, 30)
+
+    saturdays = ["2027-02-06", "2027-02-13", "2027-02-20", "2027-02-27", "2027-03-06", "9999-12-25"]
+    expect saturdays.map(date => planned(date)) == [20, 41, 26, 26, 16, 16]
+    expect quantity(shop, "saturday") == 16
+    expect planned("2027-03-07") == 108 and quantity(shop, "sunday") == 108
+    expect planned("0001-01-01") == 20
+  })
+}

@@ -36,8 +36,8 @@ def wait_until_up(server):
     raise SystemExit("the server didn't start")
 
 
-def new_shop():
-    return call("POST", "/shops", {"name": "é" * 100, "starting_copies": MAX_COPIES})["id"]
+def new_shop(copies=MAX_COPIES):
+    return call("POST", "/shops", {"name": "é" * 100, "starting_copies": copies})["id"]
 
 
 def check_largest_bundle_and_bill():
@@ -74,6 +74,20 @@ def check_races():
     assert (standing["received"], standing["returned"], standing["credited"]) == (60, 80, 60)
 
 
+def check_a_year_of_missed_deliveries():
+    """If only recent days were read, the missed ones would push out the one good week."""
+    shop = f"/shops/{new_shop(copies=1)}"
+    for number, issue in enumerate(ISSUES):
+        call("PUT", f"{shop}/deliveries/{issue}", {"copies": 10 * (number + 1) if number < 7 else 0})
+
+    expected = [12, 24, 36, 48, 60, 72, 84]
+    quantities = call("GET", f"{shop}/recommendations")
+    weekdays = "monday tuesday wednesday thursday friday saturday sunday".split()
+    assert quantities == dict(zip(weekdays, expected))
+    plans = [call("GET", f"/delivery-plans/2025-01-{day}") for day in range(13, 20)]
+    assert [plan["items"][-1]["copies"] for plan in plans] == expected
+
+
 servers = [
     subprocess.Popen(
         [os.environ["PROGRAM"]], env={**os.environ, "PORT": str(port), "ADMIN_TOKEN": TOKEN}
@@ -85,6 +99,7 @@ try:
     wait_until_up(1)
     check_largest_bundle_and_bill()
     check_races()
+    check_a_year_of_missed_deliveries()
 finally:
     for process in servers:
         process.terminate()
