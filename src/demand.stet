@@ -31,11 +31,13 @@ fn adjusted(quantity: Int, day: PastDay, today: Date) -> Int {
   max(kept, sold + spare)
 }
 
-// `days` are those of one weekday, oldest first. They're all used, since if only the latest few
-// were, a sellout could lower the quantity by pushing out a better day.
-pub fn recommended(starting_copies: Int, days: [PastDay], today: Date) -> Int {
-  claim result == quantity_after(starting_copies, days, today)
+// `history` is a shop's days, oldest first, and `weekday` is 1 for Monday. All of that weekday's
+// days are used, since if only the latest few were, a sellout could lower the quantity by pushing
+// out a better day.
+pub fn recommended(starting_copies: Int, history: [PastDay], weekday: Int, today: Date) -> Int {
+  claim result == quantity_after(starting_copies, days_on(weekday, history), today)
 
+  days = history.filter(day => day.issue.weekday() == weekday)
   var quantity = starting_copies
   for day in days { quantity = adjusted(quantity, day, today) }
 
@@ -44,10 +46,20 @@ pub fn recommended(starting_copies: Int, days: [PastDay], today: Date) -> Int {
 
 // ## Proofs
 
+spec fn days_on(weekday: Int, history: [PastDay]) -> [PastDay] {
+  history.filter(day => day.issue.weekday() == weekday)
+}
+
+spec fn awaits_returns(day: PastDay, today: Date) -> Bool {
+  day.stock.returned == 0
+    and not day.is_declared_sold_out
+    and today.day_number() < day.issue.day_number() + 14
+}
+
 spec fn quantity_after_day(quantity: Int, day: PastDay, today: Date) -> Int {
   received = day.stock.delivered + day.stock.transferred
   sold = max(received - day.stock.returned, 0)
-  if not day.are_sales_known(today) { return quantity }
+  if awaits_returns(day, today) { return quantity }
   if sold == received { return max(quantity, (sold * 6).ceil_div(5)) }
   if day.stock.delivered == 0 { return max(quantity, sold + 1) }
   max((quantity + sold).ceil_div(2), sold + 1)
@@ -58,20 +70,29 @@ spec fn quantity_after(start: Int, days: [PastDay], today: Date) -> Int {
   quantity_after_day(quantity_after(start, days[..days.size - 1], today), last, today)
 }
 
-// Take any history, and put a missed delivery, or a day with no returns, anywhere in it. The shop
-// gets at least as many copies as it would have without that day.
+// Take any shop's history, and put a missed delivery, or a day with no returns, anywhere in it. On
+// every weekday, the shop gets at least as many copies as it would have without that day.
 pub proof fn missed_day_or_sellout_never_lowers(
   start: Int,
   history: [PastDay],
   without_day: [PastDay],
   index: Size,
+  weekday: Int,
   today: Date,
 ) {
   require index < history.size, without_day == history[..index] + history[index + 1..]
   require history[index].stock.delivered == 0 or history[index].stock.returned == 0
-  claim recommended(start, history, today) >= recommended(start, without_day, today)
+  claim recommended(start, history, weekday, today)
+    >= recommended(start, without_day, weekday, today)
 
-  lead_is_kept(start, history[..index + 1], history[..index], history[index + 1..], today)
+  earlier = days_on(weekday, history[..index])
+  with_day = days_on(weekday, history[..index + 1])
+  later = days_on(weekday, history[index + 1..])
+  prove history == history[..index + 1] + history[index + 1..]
+  prove days_on(weekday, history) == with_day + later
+  prove days_on(weekday, without_day) == earlier + later
+  prove with_day == earlier or with_day == earlier + [history[index]]
+  lead_is_kept(start, with_day, earlier, later, today)
 }
 
 proof fn lead_is_kept(start: Int, high: [PastDay], low: [PastDay], later: [PastDay], today: Date) {
@@ -84,7 +105,14 @@ proof fn lead_is_kept(start: Int, high: [PastDay], low: [PastDay], later: [PastD
 }
 
 // After a day whose sales are known, a sellout included, the shop gets more than it sold.
-pub proof fn exceeds_the_latest_sales(start: Int, history: [PastDay], last: PastDay, today: Date) {
-  require history.last() == some(last), last.are_sales_known(today), last.stock.received() > 0
-  claim recommended(start, history, today) > last.stock.sold()
+pub proof fn exceeds_the_latest_sales(
+  start: Int,
+  history: [PastDay],
+  last: PastDay,
+  weekday: Int,
+  today: Date,
+) {
+  require days_on(weekday, history).last() == some(last)
+  require not awaits_returns(last, today), last.stock.received() > 0
+  claim recommended(start, history, weekday, today) > last.stock.sold()
 }

@@ -11,7 +11,10 @@ fn past(delivered: Int, returned: Int, transferred: Int = 0, days_ago: Int = 28)
   }
 }
 
-fn from_twenty(days: [PastDay]) -> Int { recommended(20, days, today()) }
+// The quantity for the first day's weekday.
+fn from_twenty(days: [PastDay]) -> Int {
+  recommended(20, days, (days.first()?.issue else today()).weekday(), today())
+}
 
 test "the quantity falls halfway to poor sales, and rises past good ones at once" {
   expect from_twenty([]) == 20
@@ -49,4 +52,8 @@ test "a missed delivery lowers nothing, even if borrowed copies went unsold" {
 
 test "a day on which every copy was passed on lowers nothing" {
   expect from_twenty([past(20, 0, transferred: -20)]) == 20
+}
+
+test "another weekday's sales change nothing" {
+  expect from_twenty([past(20, 10), past(90, 1, days_ago: 27), past(15, 5, days_ago: 21)]) == 13
 }

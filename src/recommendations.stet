@@ -2,7 +2,7 @@
 // they're asked for, so they take in every correction.
 import json { Json }
 import sql { Row }
-import time { Date }
+import time
 import server/db { Page, Tx }
 import server/http { SignedIn }
 import server/row
@@ -18,16 +18,13 @@ pub fn add_routes(edit router: http.Router<Text>) {
 
 type Weekday = monday | tuesday | wednesday | thursday | friday | saturday | sunday
 
-fn weekday_of(date: Date) -> Weekday { Weekday.all[date.weekday() - 1] }
-
 fn recommend_week(at: AtShop, edit tx: Tx) -> Map<Text, Int> {
   starting_copies = row.required(tx.one<Int>("select starting_copies from {at.shop()}"))
   history = tx.all<PastDay>("select * from {at.sales()} order by issue")
   today = time.date(Clock.now())
 
   Map.of(Weekday.all, weekday => {
-    days = history.filter(day => weekday_of(day.issue) == weekday)
-    ("{weekday.name}", demand.recommended(starting_copies, days, today))
+    ("{weekday.name}", demand.recommended(starting_copies, history, Int(weekday) + 1, today))
   })
 }
 
@@ -52,7 +49,7 @@ fn plan_deliveries(
         and issue < {date}
       order by issue
       """)
-    copies = demand.recommended(shop.starting_copies, days, today)
+    copies = demand.recommended(shop.starting_copies, days, date.weekday(), today)
     items.push(PlannedDelivery { shop_id: shop.id, name: shop.name, copies })
   }
 
