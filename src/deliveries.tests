@@ -1,8 +1,9 @@
+import json
 import keys { KeyChecks }
 import tasks
-import server/scenarios
+import server/scenarios { Reply, TestClient, kill, move_clock, start }
 import ./scenes {
-  deliver, figures, signed_in, sunday, supplied_shop, test_keys, transfer, with_server,
+  deliver, figures, office, signed_in, sunday, supplied_shop, test_keys, transfer, with_server,
 }
 
 with scenarios
@@ -61,5 +62,45 @@ test "drivers who act at once can't move the same copies twice" {
     statuses = tasks.map_index(3, _ => transfer(kiosk, station, sunday, 4).status())
     expect statuses.sorted() == [201, 201, 409]
     expect figures(kiosk, "received") == [2, 20] and figures(station, "received") == [18, 20]
+  })
+}
+
+fn transfer_with_key(driver: TestClient, key: Str, copies: Int) -> Reply {
+  body = json.object().put("to_shop_id", 2).put("issue", sunday).put("copies", copies).finish()
+  driver.with_header("idempotency-key", key).post("/shops/1/transfers", body)
+}
+
+fn expect_moved(copies: Int, transfers: Int) {
+  expect figures(1, "received") == [10 - copies, 20] and figures(2, "received") == [10 + copies, 20]
+  expect office().get("/shops/1/transfers").int_at("items.size") == transfers
+}
+
+test "a transfer that's sent again with its key is recorded once, even if a reply was lost" {
+  set_time_limit(5m)
+  with_server(() => {
+    expect [supplied_shop("Kiosk"), supplied_shop("Station")] == [1, 2]
+    _ = simulate(only: [:lost_reply], () => transfer_with_key(office(), "move-1", 3))
+    expect transfer_with_key(office(), "move-1", 3).status() == 201
+    expect_moved(3, transfers: 1)
+  })
+}
+
+test "a transfer's key holds through a race and a restart, for that driver and that transfer" {
+  with_server(() => {
+    expect [supplied_shop("Kiosk"), supplied_shop("Station")] == [1, 2]
+    (dan, dot) = (signed_in("dan", "driver"), signed_in("dot", "driver"))
+    replies = tasks.map_index(3, _ => transfer_with_key(dan, "move-1", 3))
+    expect replies.all(reply => reply.status() == 201 and reply.body == replies[0].body)
+
+    kill()
+    move_clock(23h)
+    start([])
+    expect transfer_with_key(dan, "move-1", 3).body == replies[0].body
+    expect transfer_with_key(dan, "move-1", 4).text_at("code") == "key_reused"
+    expect_moved(3, transfers: 1)
+
+    expect transfer_with_key(dan, "move-2", 3).status() == 201
+    expect transfer_with_key(dot, "move-1", 3).status() == 201
+    expect_moved(9, transfers: 3)
   })
 }
