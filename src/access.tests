@@ -1,9 +1,11 @@
+import json
 import keys { KeyChecks }
 import server/access_test { Customer }
-import server/scenarios { TestClient }
+import server/scenarios { Reply, TestClient, anonymous }
+import server/two_worlds
 import ./scenes {
-  close_week, count, office, saturday, signed_in, sunday, supplied_shop, test_keys, transfer,
-  with_server,
+  close_week, count, declare, deliver, new_shop, office, saturday, set_price, signed_in, sunday,
+  supplied_shop, test_keys, transfer, with_server,
 }
 
 with scenarios
@@ -72,6 +74,82 @@ test "each route keeps sellers apart" {
   access_test.run(with_server, set_up_shop, [
     :shared("GET /issues"),
     // A short page has a cursor, which is only an issue's date, and so the same for every shop.
+    // The next two tests cover its pages.
     :shared_input("GET /shops/:shop/issues", "limit"),
   ])
+}
+
+// One field of every row of a list, which is read in pages of `limit`.
+fn paged(client: TestClient, path: Str, limit: Int, field: Str) -> List<Int> {
+  var found = List<Int>(), after = ""
+  loop {
+    page = json.parse(client.get("{path}?limit={limit}&after={after}").body)
+    for item in page.at("items").items() { found.push(item.at(field).int()) }
+    after = page.at("next").opt_text() else return found
+  }
+}
+
+test "a seller who pages through their issues gets their own shop's rows alone" {
+  with_server(() => {
+    (kiosk, station) = (new_shop("Kiosk"), new_shop("Station"))
+    (kim, sam) = (signed_in("kim", "seller", kiosk), signed_in("sam", "seller", station))
+
+    // The shops share some dates and not others. Each row's copies name its shop and its date.
+    for (shop, days) in [(kiosk, [11, 13, 14, 16]), (station, [10, 13, 15, 17])] {
+      for day in days {
+        _ = set_price("2027-02-{day}", "0.80")
+        expect deliver(shop, "2027-02-{day}", shop * 100 + day).status() == 204
+      }
+    }
+
+    for limit in 1..=5 {
+      expect paged(kim, "/shops/{kiosk}/issues", limit, "delivered") == [116, 114, 113, 111]
+      expect paged(sam, "/shops/{station}/issues", limit, "delivered") == [217, 215, 213, 210]
+    }
+
+    sams_page = "issues?limit=2&after={sam.get("/shops/{station}/issues?limit=2").text_at("next")}"
+    expect kim.get("/shops/{station}/{sams_page}").status() == 404
+    own = kim.get("/shops/{kiosk}/{sams_page}")
+    expect [0, 1].map(index => own.int_at("items.{index}.delivered")) == [114, 113]
+  })
+}
+
+// Bundles and transfers are numbered across all shops, so both worlds have the same number of them.
+test "nothing that a seller is sent depends on another shop's figures" {
+  set_time_limit(5m)
+  two_worlds.run(with_server, worlds => {
+    (kiosk, station, pier) = (supplied_shop("Kiosk"), supplied_shop("Station"), new_shop("Pier"))
+    (kim, sam) = (signed_in("kim", "seller", kiosk), signed_in("sam", "seller", station))
+    expect transfer(station, kiosk, sunday, 1).status() == 201
+    _ = set_price("2027-02-20", "0.80")
+
+    _ = worlds.secretly_either(
+      owner: kim,
+      outsiders: [sam, anonymous()],
+      () => trade(kiosk, pier, sunday, 30, "2027-02-22"),
+      () => trade(kiosk, pier, "2027-02-20", 70, "2027-02-15"),
+    )
+
+    expect sam.post("/shops/{station}/bundles", `{"declared":{"2027-02-28":4}}`).status() == 201
+    expect close_week(station, "2027-02-22").status() == 201
+    for shop in [kiosk, station] {
+      for list in ["issues", "transfers", "bundles", "bills"] {
+        worlds.also_get(["/shops/{shop}/{list}?limit=1", "/shops/{shop}/{list}?limit=2"])
+      }
+
+      worlds.also_get(["/shops/{shop}/bills/2027-02-15", "/shops/{shop}/bills/2027-02-22"])
+      worlds.also_get(["/shops/{shop}/bundles/1", "/shops/{shop}/recommendations"])
+    }
+
+    worlds.also_get(["/delivery-plans/2027-03-06", "/delivery-plans/2027-03-07?limit=1"])
+  })
+}
+
+// Gives a shop one record of each kind.
+fn trade(shop: Int, neighbor: Int, issue: Str, copies: Int, week: Str) -> Reply {
+  expect deliver(shop, issue, copies).status() == 204
+  expect transfer(shop, neighbor, issue, copies / 10).status() == 201
+  bundle = declare(shop, [(issue, copies / 2), (saturday, copies % 3)]).int_at("id")
+  expect count(shop, bundle, [(issue, copies / 5)]).status() == 200
+  close_week(shop, week)
 }
