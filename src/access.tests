@@ -11,12 +11,11 @@ import ./scenes {
 with scenarios
 with Keys, KeyChecks = test_keys()
 
-// The names of the roles that aren't refused with a 403.
+// The names of the roles whose request works. The rest have to be refused with a 403.
 fn let_in(clients: [TestClient], method: Str, path: Str, body: Str = "") -> Text {
-  Role.all
-    .filter(role => clients[Int(role)].call(method, path, body).status() != 403)
-    .map(role => "{role.name}")
-    .join(" ")
+  statuses = clients.map(client => client.call(method, path, body).status())
+  expect statuses.all(status => status is 200..=204 | 403)
+  Role.all.filter(role => statuses[Int(role)] != 403).map(role => "{role.name}").join(" ")
 }
 
 test "each role does its own work, and the office may do anyone's" {
@@ -40,6 +39,16 @@ test "each role does its own work, and the office may do anyone's" {
     expect let_in(all, "POST", "/shops/1/bills", `{"week":"2027-02-22"}`) == "office"
     expect let_in(all, "GET", "/shops/1/bills") == "seller office"
     expect let_in(all, "GET", "/shops/1/bills/2027-02-22") == "seller office"
+    expect let_in(all, "PUT", "/issues/2027-03-01", `{"price":1}`) == "office"
+    expect let_in(all, "POST", "/accounts", `{"name":"new","role":"office"}`) == "office"
+    expect let_in(all, "POST", "/accounts/6/token") == "office"
+    expect let_in(all, "GET", "/accounts") == "office"
+
+    everyone = "seller driver depot office"
+    expect let_in(all, "GET", "/delivery-plans/{sunday}") == everyone
+    for path in ["/shops", "/shops/1", "/issues", "/shops/1/recommendations"] {
+      expect let_in(all, "GET", path) == everyone
+    }
   })
 }
 
