@@ -1,6 +1,7 @@
 import json
 import keys { KeyChecks }
 import server/access_test { Customer }
+import server/request_search
 import server/scenarios { Reply, TestClient, anonymous }
 import server/two_worlds
 import ./scenes {
@@ -86,6 +87,15 @@ test "each route keeps sellers apart" {
     // The next two tests cover its pages.
     :shared_input("GET /shops/:shop/issues", "limit"),
   ])
+}
+
+// A seed takes about 5 s.
+type Seed = request_search.Seed where it < 16
+
+// A write that breaks one of the database's rules gets a 500, so this finds those too.
+test "no generated request panics or gets a 500" (seed: Seed) {
+  set_time_limit(5m)
+  request_search.run(with_server, seed, set_up_shop)
 }
 
 // One field of every row of a list, which is read in pages of `limit`.
