@@ -88,10 +88,6 @@ pub proof fn missed_day_or_sellout_never_lowers(
   earlier = days_on(weekday, history[..index])
   with_day = days_on(weekday, history[..index + 1])
   later = days_on(weekday, history[index + 1..])
-  prove history == history[..index + 1] + history[index + 1..]
-  prove days_on(weekday, history) == with_day + later
-  prove days_on(weekday, without_day) == earlier + later
-  prove with_day == earlier or with_day == earlier + [history[index]]
   lead_is_kept(start, with_day, earlier, later, today)
 }
 
