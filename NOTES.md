@@ -6,6 +6,7 @@
 - **When does a week close?** Weeks run from Monday to Sunday, in UTC. The service closes each at the start of the next Wednesday, so that the weekend's records have time to arrive.
 - **How much more could a sellout have sold?** It's taken to be a fifth more.
 - **What happens when a shop stops trading?** The spec doesn't say, so a shop can't be removed, and stays on the delivery plans.
+- **May a seller know how busy the other shops are?** Bundles and transfers are numbered across all shops, so the gaps in a seller's own ids show how many others there were, though not whose or what they held.
 
 ## Rules that must always hold
 1. A shop is never credited for more copies of an issue than it ended up receiving.
@@ -28,3 +29,4 @@
 - An issue with no returns counts as a sellout once a bundle declares 0 of it, or it's 14 days old. Until then it's left out.
 - A day with no delivery recorded counts as missed. Selling borrowed copies on such a day can raise the quantity.
 - Correcting a delivery to 0 also withdraws any rise that the wrong figure had caused.
+- A day's plan goes by the earlier issues of its weekday, as they're now known, and never by that day's own sales. So a late return can change the plan of a past day.

@@ -54,9 +54,20 @@ Send an `Idempotency-Key` header with a bundle or a transfer, so that a retry wi
 - A shop's credit for an issue is the lesser of what it sent back and what it received after transfers. It can't pass on more than it had.
 - An issue's line on a bill brings what the shop has been billed to exactly the price of the copies that it sold, and never leaves more credited than charged.
 - A count's corrections leave each issue in the bundle at what was counted.
-- A missed delivery or a sellout, anywhere in a weekday's history, leaves the quantity at least as high as it would be without that day.
-- If a shop had copies on the latest day, and its sales are known, the quantity is more than it sold.
+- A missed delivery or a sellout, anywhere in a shop's history, leaves every weekday's quantity at least as high as it would be without that day.
+- A weekday's quantity follows the rule in NOTES.md, from that weekday's days alone. If the shop had copies on the latest of them, and its sales are known, the quantity is more than it sold.
+- A week may close exactly when its Sunday is over and it's later than the last one closed.
+- The times at which weeks close by themselves are the start of each following Wednesday, from the week in which the shop was added, with none skipped. A week that's due is never refused as unfinished.
 
-**Checked by the database** at each commit: a closed bill never changes and adds up; each line is at its issue's price, which can't change once it's charged; and a shop's totals agree with its transfers, bundles and bills.
+The proofs stop at those functions. They don't cover the SQL that feeds them and saves their answers, or that a route or the closing job calls them.
 
-**Only tested:** reading the right rows for those calculations and saving their answers; which week an issue is billed in, and when that closes; when a day's sales count as known; who may do what; and races, retries and crashes. One test runs random sequences of requests against a plain model of the bills.
+**Checked by the database** at each commit:
+- A closed bill never changes, and adds up. Each line is at its issue's price, which can't change once it's charged.
+- Up to any one of its bills, a shop has been credited for no more copies of an issue than it has been charged for.
+- A new line never leaves a shop charged for more copies than it has received. A late record can lower what it received or returned, and its bills are then out until the next one closes.
+- A shop's totals agree with its transfers and bundles, and with its bills for each issue that has nothing left to bill.
+
+**Only tested:**
+- Reading the right rows and saving the answers, which week an issue is billed in, and the closing job. Random sequences of requests and passing days are run against a plain model, which checks each bill's lines, each issue's figures, the weekday quantities and the delivery plans.
+- Who may do what, and that nothing a seller is sent depends on another shop's figures.
+- Races, retries and crashes, and that generated requests get no 500.
