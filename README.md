@@ -64,7 +64,7 @@ The proofs stop at those functions. They don't cover the SQL that feeds them and
 **Checked by the database** at each commit:
 - A closed bill never changes, and adds up. Each line is at its issue's price, which can't change once it's charged.
 - Up to any one of its bills, a shop has been credited for no more copies of an issue than it has been charged for.
-- A new line never leaves a shop charged for more copies than it has received. A late record can lower what it received or returned, and its bills are then out until the next one closes.
+- A new line never leaves a shop charged for more copies than it has received. A late record can lower what it received or returned, and the next bill then takes back the difference.
 - A shop's totals agree with its transfers and bundles, and with its bills for each issue that has nothing left to bill.
 
 **Only tested:**
