@@ -1,8 +1,9 @@
 import keys { KeyChecks }
 import tasks
-import server/scenarios { checkpoint }
+import server/scenarios { Reply, checkpoint }
 import ./scenes {
-  declare, figures, saturday, sunday, supplied_shop, test_keys, transfer, with_server,
+  close_week, count, declare, deliver, figures, new_shop, set_price, saturday, sunday,
+  supplied_shop, test_keys, transfer, with_server,
 }
 
 with scenarios
@@ -35,5 +36,64 @@ test "bundles that list their issues in different orders don't hold each other u
 
     expect not since.was_logged(deadlock)
     expect statuses == [201; 4] and figures(shop, "returned") == [8, 4]
+  })
+}
+
+const dates: [Str; 3] = ["2027-02-26", saturday, sunday]
+
+type ShopId = Int where 1 <= it <= 3
+type IssueNumber = Int where 0 <= it < 3
+type Offset = Int where 1 <= it <= 2
+
+// All three issues, beginning at one and going round in steps.
+data Order { first: IssueNumber, step: Offset }
+
+fn Order.lines(self) -> List<(Str, Int)> {
+  [0, 1, 2].map(place => (dates[(@first + place * @step) % 3], 1))
+}
+
+type Write =
+  | deliver(ShopId, IssueNumber)
+  | transfer(ShopId, Offset, IssueNumber)
+  | declare(ShopId, Order)
+  | count(ShopId, Order)
+  | close_week(ShopId)
+  | confirm_price(IssueNumber)
+
+type Writes = List<Write> where 12 <= it.size <= 16
+
+// Each shop's first bundle has the same id as the shop.
+fn Write.send(self) -> Reply {
+  match self {
+    :deliver(shop, issue) => deliver(shop, dates[issue], 30)
+    :transfer(shop, offset, issue) => transfer(shop, (shop - 1 + offset) % 3 + 1, dates[issue], 1)
+    :declare(shop, order) => declare(shop, order.lines())
+    :count(shop, order) => count(shop, shop, order.lines())
+    :close_week(shop) => close_week(shop, "2027-02-22")
+    :confirm_price(issue) => set_price(dates[issue], "0.80")
+  }
+}
+
+test "whichever writes arrive at once, all succeed and none deadlocks" (writes: Writes) {
+  set_time_limit(5m)
+  with_server(() => {
+    for date in dates { _ = set_price(date, "0.80") }
+    for shop in 1..=3 {
+      expect new_shop() == shop
+      lines = Order { first: shop - 1, step: 2 }.lines()
+      for (date, _) in lines { _ = deliver(shop, date, 20) }
+      expect declare(shop, lines).int_at("id") == shop
+    }
+
+    since = checkpoint()
+    replies = tasks.map_index(writes.size, index => writes[index].send())
+    expect not since.was_logged(deadlock)
+    for index, reply in replies {
+      if reply.status() is 200..=204 { continue }
+
+      // Only one closing of a week can win.
+      expect reply.text_at("code") == "already_closed"
+      expect writes.count(write => write == writes[index]) > 1
+    }
   })
 }
