@@ -114,15 +114,32 @@ pub fn AtShop.stocks(self) -> sql.Rows<Stocks> {
   Stocks.rows().where("shop_id = {@shop_id}").read_only()
 }
 
-// Every shop's, since a transfer has two ends.
-pub fn AtShop.stocks_to_supply(self) -> sql.Writable<Stocks, sql.Everyone> {
-  @must_be([:driver])
-  Stocks.rows()
+// All stock that's written comes from here, before the transaction's first write. The shops are
+// locked in order of id, so their rows can then be written in any order without a deadlock.
+fn lock_stocks(edit tx: Tx, shop_ids: [Int]) -> sql.Writable<Stocks, sql.Everyone> {
+  _ = tx.all<Int>(
+    "select id from {Shops.rows()} where id = any({shop_ids}) order by id for no key update"
+  )
+  Stocks.rows().restrict_to("shop_id = any({shop_ids})")
 }
 
-pub fn AtShop.stocks_to_return(self) -> sql.Writable<Stocks, sql.Everyone> {
+pub fn AtShop.stocks_to_supply(self, edit tx: Tx) -> sql.Writable<Stocks, sql.Everyone> {
+  @must_be([:driver])
+  lock_stocks(edit tx, [@shop_id])
+}
+
+pub fn AtShop.stocks_to_transfer(
+  self,
+  edit tx: Tx,
+  to_shop_id: Int,
+) -> sql.Writable<Stocks, sql.Everyone> {
+  @must_be([:driver])
+  lock_stocks(edit tx, [@shop_id, to_shop_id])
+}
+
+pub fn AtShop.stocks_to_return(self, edit tx: Tx) -> sql.Writable<Stocks, sql.Everyone> {
   @must_be([:seller, :depot])
-  Stocks.rows().restrict_to("shop_id = {@shop_id}")
+  lock_stocks(edit tx, [@shop_id])
 }
 
 // ## Transfers
@@ -206,8 +223,8 @@ pub fn Books.shop(self) -> sql.Writable<Shops, sql.Everyone> {
   Shops.rows().where("id = {@shop_id}")
 }
 
-pub fn Books.stocks(self) -> sql.Writable<Stocks, sql.Everyone> {
-  Stocks.rows().restrict_to("shop_id = {@shop_id}")
+pub fn Books.stocks(self, edit tx: Tx) -> sql.Writable<Stocks, sql.Everyone> {
+  lock_stocks(edit tx, [@shop_id])
 }
 
 pub fn Books.bills(self) -> sql.Writable<Bills, sql.Everyone> {

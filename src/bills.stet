@@ -51,10 +51,11 @@ fn close_on_time(_: Text, edit tx: Tx, shop_id: Str) {
 data StoredLine is Row { shop_id: Int, week: Week, line: Line }
 
 fn close(edit tx: Tx, books: Books, week: Week) {
+  stocks = books.stocks(edit tx)
   last_closed = tx.one<Week>("select week from {books.bills()} order by week desc limit 1")
   if billing.refusal(week, last_closed, Clock.now()) is some(refusal) { fail refusal }
 
-  due = books.stocks().where("not is_billed and issue < {week}::date + 7")
+  due = stocks.where("not is_billed and issue < {week}::date + 7")
   unbilled = tx.all<Unbilled>("""
     select stock.issue, issue.price, delivered, transferred, returned, before.*
     from {due}

@@ -41,13 +41,14 @@ data Bundle is Json {
 data Declaration is Json { declared: Report }
 
 fn declare_bundle(at: AtShop, edit tx: Tx, new: Declaration) -> Created<Bundle> {
+  stocks = at.stocks_to_return(edit tx)
   id = row.required(tx.execute_one<Int>("""
     insert into {at.bundles()} (shop_id, declared_at) values ({at.shop_id}, now()) returning id
     """))
 
   error.check(not new.declared.is_empty(), "a bundle needs at least one issue")
   for issue, copies in new.declared {
-    ledger.record(edit tx, at.stocks_to_return(), at.shop_id, issue, :returns(copies))
+    ledger.record(edit tx, stocks, at.shop_id, issue, :returns(copies))
   }
 
   add_lines(at, edit tx, id, :declared, new.declared)
@@ -59,9 +60,10 @@ data Count is Json { counted: Report }
 // A count is of the whole bundle. It replaces the declaration, or an earlier count.
 fn count_bundle(at: AtShop, edit tx: Tx, id: Int, count: Count) -> Bundle {
   bundles = at.bundles_to_count()
+  stocks = at.stocks_to_return(edit tx)
   before = show_bundle(at, edit tx, id)
   for issue, copies in returns.corrections(before.counted else before.declared, count.counted) {
-    ledger.record(edit tx, at.stocks_to_return(), at.shop_id, issue, :returns(copies))
+    ledger.record(edit tx, stocks, at.shop_id, issue, :returns(copies))
   }
 
   tx.must_change("update {bundles} set counted_at = now() where id = {id}")

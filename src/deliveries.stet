@@ -21,7 +21,8 @@ pub fn add_routes(edit router: http.Router<Text>) {
 data Delivery is Json { copies: Copies }
 
 fn record_delivery(at: AtShop, edit tx: Tx, issue: Day, delivery: Delivery) {
-  ledger.record(edit tx, at.stocks_to_supply(), at.shop_id, issue, :delivery(delivery.copies))
+  stocks = at.stocks_to_supply(edit tx)
+  ledger.record(edit tx, stocks, at.shop_id, issue, :delivery(delivery.copies))
 }
 
 type SomeCopies = Copies where it >= 1
@@ -33,7 +34,7 @@ fn record_transfer(at: AtShop, edit tx: Tx, new: NewTransfer) -> Created<Transfe
   to_shop_id = tx.one<Int>("select id from {at.other_shops()} where id = {new.to_shop_id}")
     else fail error.not_found("to_shop_id doesn't name another shop")
 
-  stocks = at.stocks_to_supply()
+  stocks = at.stocks_to_transfer(edit tx, to_shop_id)
   ledger.record(edit tx, stocks, at.shop_id, new.issue, :transfer(-new.copies))
   ledger.record(edit tx, stocks, to_shop_id, new.issue, :transfer(new.copies))
 

@@ -74,8 +74,7 @@ fn Write.send(self) -> Reply {
   }
 }
 
-test "whichever writes arrive at once, all succeed and none deadlocks" (writes: Writes) {
-  set_time_limit(5m)
+fn race(writes: [Write]) {
   with_server(() => {
     for date in dates { _ = set_price(date, "0.80") }
     for shop in 1..=3 {
@@ -96,4 +95,14 @@ test "whichever writes arrive at once, all succeed and none deadlocks" (writes: 
       expect writes.count(write => write == writes[index]) > 1
     }
   })
+}
+
+test "whichever writes arrive at once, all succeed and none deadlocks" (writes: Writes) {
+  set_time_limit(5m)
+  race(writes)
+}
+
+test "a closing and a bundle don't hold each other up" {
+  declared = Write.declare(1, Order { first: 1, step: 1 })
+  race(List.filled(4, Write.close_week(1)) + [declared, Write.transfer(1, 1, 1)])
 }
