@@ -2,8 +2,8 @@ import keys { KeyChecks }
 import tasks
 import server/scenarios
 import ./scenes {
-  count, declare, figures, office, saturday, set_price, signed_in, sunday, supplied_shop, test_keys,
-  transfer, with_server,
+  count, declare, deliver, figures, office, saturday, set_price, signed_in, sunday, supplied_shop,
+  test_keys, transfer, with_server,
 }
 
 with scenarios
@@ -92,5 +92,22 @@ test "a bundle can't be reached through another shop" {
     bundle = declare(kiosk, [(saturday, 5)]).int_at("id")
     expect count(station, bundle, [(saturday, 6)]).status() == 404
     expect office().get("/shops/{station}/bundles/{bundle}").status() == 404
+  })
+}
+
+test "an issue can be declared in a hundred of a shop's bundles, and no more" {
+  with_server(() => {
+    (kiosk, station) = (supplied_shop("Kiosk"), supplied_shop("Station"))
+    expect deliver(kiosk, saturday, 200).status() == 204
+    for _ in 0..100 { expect declare(kiosk, [(saturday, 1)]).status() == 201 }
+
+    expect declare(kiosk, [(sunday, 1), (saturday, 1)]).status() == 409
+    expect figures(kiosk, "credited") == [0, 100]
+    expect declare(station, [(saturday, 1)]).status() == 201
+
+    // The depot can still count whatever comes back.
+    bundle = declare(kiosk, [(sunday, 1)]).int_at("id")
+    expect count(kiosk, bundle, [(sunday, 1), (saturday, 7)]).status() == 200
+    expect figures(kiosk, "credited") == [1, 107]
   })
 }
