@@ -1,6 +1,8 @@
+import json
 import keys { KeyChecks }
 import tasks
 import server/scenarios
+import server/test_db
 import ./scenes {
   count, declare, deliver, figures, office, saturday, set_price, signed_in, sunday, supplied_shop,
   test_keys, transfer, with_server,
@@ -109,5 +111,32 @@ test "an issue can be declared in a hundred of a shop's bundles, and no more" {
     bundle = declare(kiosk, [(sunday, 1)]).int_at("id")
     expect count(kiosk, bundle, [(sunday, 1), (saturday, 7)]).status() == 200
     expect figures(kiosk, "credited") == [1, 107]
+  })
+}
+
+type Few = Int where 0 <= it <= 3
+
+// A seller's only write is a bundle. This counts the rows of every table, including any for keys.
+test "whatever a seller keeps sending, the database stops growing" (
+  of_saturday: Few,
+  of_sunday: Few?,
+  has_keys: Bool,
+) {
+  set_time_limit(5m)
+  with_server(() => {
+    shop = supplied_shop()
+    seller = signed_in("sam", "seller", shop)
+    var lines = json.object().put(saturday, of_saturday)
+    if of_sunday is some(copies) { lines = lines.put(sunday, copies) }
+    body = json.object().object("declared", lines).finish()
+
+    var sizes = List<Int>()
+    for turn in 1..=103 {
+      client = if has_keys { seller.with_header("idempotency-key", "{turn}") } else { copy seller }
+      expect client.post("/shops/{shop}/bundles", body).status() is 201 | 409
+      if turn is 99 | 100 | 103 { sizes.push(test_db.read_rows().size) }
+    }
+
+    expect sizes[0] < sizes[1] and sizes[1] == sizes[2]
   })
 }
