@@ -223,5 +223,17 @@ pub Migrations is db.Schema {
             where shop_id = new.shop_id and issue = new.issue)
         """,
     ),
+    // Every bundle names an issue, so this bounds all that a seller can store, and the lines that
+    // `returns_follow_the_count` has to add up.
+    db_rules.on_insert(
+      "declarations_are_limited",
+      "bundle_line",
+      """
+        new.source = 'counted' or 100 >= (
+          select count(*) from bundle_line
+          where shop_id = new.shop_id and issue = new.issue and source = 'declared')
+        """,
+      message: "One of those issues has been declared in 100 of this shop's bundles already.",
+    ),
   ]
 }
