@@ -172,3 +172,16 @@ fn trade(shop: Int, neighbor: Int, issue: Str, copies: Int, week: Str) -> Reply 
   expect count(shop, bundle, [(issue, copies / 5)]).status() == 200
   close_week(shop, week)
 }
+
+test "a seller who keeps sending refused bundles is made to wait" {
+  with_server(() => {
+    shop = supplied_shop()
+    seller = signed_in("sam", "seller", shop)
+    body = `{"declared":{"2027-02-28":1,"2027-01-01":1}}`
+    for _ in 0..120 {
+      expect seller.post("/shops/{shop}/bundles", body).status() == 404
+    }
+
+    expect seller.post("/shops/{shop}/bundles", body).status() == 429
+  })
+}
