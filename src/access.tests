@@ -2,7 +2,7 @@ import json
 import keys { KeyChecks }
 import server/access_test { Customer }
 import server/request_search
-import server/scenarios { Reply, TestClient, anonymous }
+import server/scenarios { Reply, TestClient, anonymous, wait }
 import server/two_worlds
 import ./scenes {
   close_week, count, declare, deliver, new_shop, office, saturday, set_price, signed_in, sunday,
@@ -183,5 +183,38 @@ test "a seller who keeps sending refused bundles is made to wait" {
     }
 
     expect seller.post("/shops/{shop}/bundles", body).status() == 429
+  })
+}
+
+test "whatever a seller writes, it counts toward a limit that holds up nobody else" {
+  set_time_limit(5m)
+  (method, path, body, status) = each(
+    ("POST", "/shops/1/bundles", `{"declared":{"2027-02-28":1,"2027-03-02":1}}`, 400),
+    ("POST", "/shops/1/bundles", `{}`, 400),
+    ("POST", "/shops/2/bundles", `{"declared":{"2027-02-28":1}}`, 404),
+    ("PUT", "/shops/1/deliveries/2027-02-28", `{"copies":1}`, 403),
+  )
+  with_server(() => {
+    (kiosk, station) = (supplied_shop("Kiosk"), supplied_shop("Station"))
+    (kim, sam) = (signed_in("kim", "seller", kiosk), signed_in("sam", "seller", station))
+    (depot, bundle) = (signed_in("dee", "depot"), `{"declared":{"2027-02-27":1}}`)
+    _ = set_price("2027-03-02", "0.80")
+
+    for _ in 0..60 {
+      expect kim.post("/shops/{kiosk}/bundles", bundle).status() == 201
+      expect kim.call(method, path, body).status() == status
+    }
+
+    expect kim.call(method, path, body).status() == 429
+    expect kim.post("/shops/{kiosk}/bundles", bundle).status() == 429
+    expect kim.get("/shops/{kiosk}/bundles").int_at("items.size") == 60
+    expect sam.post("/shops/{station}/bundles", bundle).status() == 201
+    for _ in 0..121 {
+      expect depot.post("/shops/{kiosk}/bundles", `{}`).status() == 400
+    }
+
+    wait(1m)
+    expect kim.post("/shops/{kiosk}/bundles", bundle).status() == 201
+    expect kim.post("/shops/{kiosk}/bundles", bundle).status() == 429
   })
 }
