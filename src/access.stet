@@ -9,6 +9,7 @@ import server/auth
 import server/db { Tx }
 import server/http { SignedIn, Staff }
 import server/jobs_sql
+import server/rate
 import server/row_ids
 import server/tables
 import server/verbs
@@ -47,8 +48,15 @@ pub check AtShop { pub shop_id: Int, role: Role }
 
 data ShopInPath { shop: Int }
 
+// Sellers are outsiders, and even a bundle that's refused keeps the database busy.
+const seller_writes = rate.Rate { name: "seller_writes", n: 1, per: 5s, burst: 120 }
+
 pub AtShop is verbs.Caller<Text> {
   checks = ["sees the shop"]
+
+  fn enter(by: SignedIn<Text>, request: http.Request) {
+    if by.role == Int(Role.seller) and request.may_write() { rate.enforce(seller_writes, by.id) }
+  }
 
   fn admit(take by: SignedIn<Text>, given: ShopInPath, edit tx: Tx) -> AtShop {
     shop_id = error.found(tx.one<Int>("select id from {shops(by)} where id = {given.shop}"))

@@ -173,16 +173,29 @@ fn trade(shop: Int, neighbor: Int, issue: Str, copies: Int, week: Str) -> Reply 
   close_week(shop, week)
 }
 
+// Sends writes until one gets 429, which has to be after 120, and one more for each 5 s that
+// passed.
+fn use_up_limit(send: fn(Int) -> Reply, expected_status: fn(Int) -> Int) -> Int {
+  began = Clock.monotonic()
+  for turn in 0..200 {
+    status = send(turn).status()
+    if status == 429 {
+      expect 120 <= turn <= 120 + (Clock.monotonic() - began).ms() / 5000
+      return turn
+    }
+
+    expect status == expected_status(turn)
+  }
+
+  panic("the seller was never made to wait")
+}
+
 test "a seller who keeps sending refused bundles is made to wait" {
   with_server(() => {
     shop = supplied_shop()
     seller = signed_in("sam", "seller", shop)
     body = `{"declared":{"2027-02-28":1,"2027-01-01":1}}`
-    for _ in 0..120 {
-      expect seller.post("/shops/{shop}/bundles", body).status() == 404
-    }
-
-    expect seller.post("/shops/{shop}/bundles", body).status() == 429
+    _ = use_up_limit(_ => seller.post("/shops/{shop}/bundles", body), _ => 404)
   })
 }
 
@@ -194,27 +207,25 @@ test "whatever a seller writes, it counts toward a limit that holds up nobody el
     ("POST", "/shops/2/bundles", `{"declared":{"2027-02-28":1}}`, 404),
     ("PUT", "/shops/1/deliveries/2027-02-28", `{"copies":1}`, 403),
   )
+
   with_server(() => {
     (kiosk, station) = (supplied_shop("Kiosk"), supplied_shop("Station"))
     (kim, sam) = (signed_in("kim", "seller", kiosk), signed_in("sam", "seller", station))
-    (depot, bundle) = (signed_in("dee", "depot"), `{"declared":{"2027-02-27":1}}`)
+    (bundles, bundle) = ("/shops/{kiosk}/bundles", `{"declared":{"2027-02-27":1}}`)
     _ = set_price("2027-03-02", "0.80")
 
-    for _ in 0..60 {
-      expect kim.post("/shops/{kiosk}/bundles", bundle).status() == 201
-      expect kim.call(method, path, body).status() == status
-    }
+    sent = use_up_limit(
+      turn => if turn % 2 == 0 { kim.post(bundles, bundle) } else { kim.call(method, path, body) },
+      turn => if turn % 2 == 0 { 201 } else { status },
+    )
 
-    expect kim.call(method, path, body).status() == 429
-    expect kim.post("/shops/{kiosk}/bundles", bundle).status() == 429
-    expect kim.get("/shops/{kiosk}/bundles").int_at("items.size") == 60
+    expect kim.get(bundles).int_at("items.size") == sent.ceil_div(2)
     expect sam.post("/shops/{station}/bundles", bundle).status() == 201
-    for _ in 0..121 {
-      expect depot.post("/shops/{kiosk}/bundles", `{}`).status() == 400
-    }
 
-    wait(1m)
-    expect kim.post("/shops/{kiosk}/bundles", bundle).status() == 201
-    expect kim.post("/shops/{kiosk}/bundles", bundle).status() == 429
+    wait(5s)
+    expect kim.post(bundles, bundle).status() == 201
+
+    depot = signed_in("dee", "depot")
+    for _ in 0..200 { expect depot.post(bundles, `{}`).status() == 400 }
   })
 }
