@@ -27,3 +27,10 @@ test "a seller's account names a shop, and no other does" {
       == `{"id":2,"name":"a","role":"seller","shop_id":1}`
   })
 }
+
+test "the admin's token is a setting, so it can't be replaced by a request" {
+  with_server(() => {
+    expect office().post("/accounts/1/token", "").text_at("code") == "token_is_a_setting"
+    expect office().get("/accounts").status() == 200
+  })
+}
