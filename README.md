@@ -29,7 +29,7 @@ An account's role is `seller`, `driver`, `depot` or `office`. The office may use
 |-|-|-|
 | `POST /accounts` | office | `{name, role}`, and a seller's `shop_id` |
 | `GET /accounts` | office | |
-| `POST /accounts/:id/token` | office | A new bearer token, which ends the last one |
+| `POST /accounts/:id/token` | office | A new bearer token, which ends the last one. The admin's is replaced only by changing `ADMIN_TOKEN` |
 | `POST /shops` | office | `{name, starting_copies}` |
 | `GET /shops`, `GET /shops/:shop` | all | |
 | `PUT /issues/:date` | office | `{price}` that shops pay for a copy |

@@ -235,5 +235,14 @@ pub Migrations is db.Schema {
         """,
       message: "One of those issues has been declared in 100 of this shop's bundles already.",
     ),
+    // A stored token would outlast a change of ADMIN_TOKEN.
+    db.step(
+      "admin_has_no_stored_token",
+      """
+        update account set token_hash = null where id = 1;
+        alter table account
+          add constraint admin_has_no_stored_token check (id <> 1 or token_hash is null)
+        """,
+    ),
   ]
 }

@@ -11,7 +11,11 @@ with Keys, KeyChecks = test_keys()
 fn refusal_of(statement: Sql) -> Text {
   with db.Pool = db.new_pool(), db.Db = test_db.of_scene() {
     _ = db.execute(db.unchecked(statement)) catch e {
-      return if e.cause is :foreign_key(name) { copy name } else { "{e.server_line()}" }
+      return if e.cause is :foreign_key(name) | :constraint(name) {
+        copy name
+      } else {
+        "{e.server_line()}"
+      }
     }
   }
 
@@ -80,5 +84,11 @@ test "the database holds credits to charges, and charges to stock, while stock i
     expect refusal_of_bill(kiosk, next_week, 1, 8).contains("charges_stay_within_stock")
     expect refusal_of_bill(kiosk, next_week, 0, 7) == "it was saved"
     expect refusal_of_bill(station, next_week, 11, 11) == "it was saved"
+  })
+}
+
+test "the database stores no token for the admin" {
+  with_server(() => {
+    expect refusal_of("update account set token_hash = 'x'").contains("admin_has_no_stored_token")
   })
 }
