@@ -66,8 +66,10 @@ The proofs stop at those functions. They don't cover the SQL that feeds them and
 - Up to any one of its bills, a shop has been credited for no more copies of an issue than it has been charged for.
 - A new line never leaves a shop charged for more copies than it has received. A late record can lower what it received or returned, and the next bill then takes back the difference.
 - A shop's totals agree with its transfers and bundles, and with its bills for each issue that has nothing left to bill.
+- No new bundle declares an issue that's in 100 of its shop's declarations already, and the admin has no stored token.
 
 **Only tested:**
 - Reading the right rows and saving the answers, which week an issue is billed in, and the closing job. Random sequences of requests and passing days are run against a plain model, which checks each bill's lines, each issue's figures, the weekday quantities and the delivery plans.
 - Who may do what, and that nothing a seller is sent depends on another shop's figures.
-- Races, retries and crashes, and that generated requests get no 500.
+- Races, retries and crashes, that writes which arrive at once don't deadlock, and that generated requests get no 500.
+- The limit on how fast a seller can write.
