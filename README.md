@@ -32,6 +32,8 @@ An account's role is `seller`, `driver`, `depot` or `office`. The office may use
 | `POST /accounts/:id/token` | office | A new bearer token, which ends the last one. The admin's is replaced only by changing `ADMIN_TOKEN` |
 | `POST /shops` | office | `{name, starting_copies}` |
 | `GET /shops`, `GET /shops/:shop` | all | |
+| `PUT /shops/:shop/shut-days` | seller | `{weekdays: ["sunday"], periods: [{from, to}]}`, replacing what was there. Up to 50 periods, and a null `to` is for good |
+| `GET /shops/:shop/shut-days` | all | |
 | `PUT /issues/:date` | office | `{price}` that shops pay for a copy |
 | `GET /issues` | all | |
 | `PUT /shops/:shop/deliveries/:issue` | driver | `{copies}` in all, replacing any earlier figure. 0 is a missed delivery |

@@ -103,6 +103,20 @@ pub fn AtShop.shop(self) -> sql.Rows<Shops> { Shops.rows().where("id = {@shop_id
 
 pub fn all_shops(_: Staff<Text>) -> sql.Writable<Shops, sql.Everyone> { Shops.rows() }
 
+// ## Shut days
+
+pub type Calendars {}
+Calendars is tables.Shared { name = "calendar" }
+
+pub fn AtShop.calendar(self) -> sql.Rows<Calendars> {
+  Calendars.rows().where("shop_id = {@shop_id}").read_only()
+}
+
+pub fn AtShop.calendar_to_set(self) -> sql.Writable<Calendars, sql.Everyone> {
+  @must_be([:seller])
+  Calendars.rows().restrict_to("shop_id = {@shop_id}")
+}
+
 // ## Issues
 
 pub type Issues {}

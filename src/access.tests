@@ -29,6 +29,7 @@ test "each role does its own work, and the office may do anyone's" {
     moved = `{"to_shop_id":2,"issue":"2027-02-28","copies":1}`
     declared = `{"declared":{"2027-02-28":1}}`
     expect let_in(all, "POST", "/shops", `{"name":"Pier","starting_copies":5}`) == "office"
+    expect let_in(all, "PUT", "/shops/1/shut-days", `{}`) == "seller office"
     expect let_in(all, "PUT", "/shops/1/deliveries/{sunday}", `{"copies":9}`) == "driver office"
     expect let_in(all, "POST", "/shops/1/transfers", moved) == "driver office"
     expect let_in(all, "GET", "/shops/1/transfers") == "seller driver office"
@@ -47,7 +48,9 @@ test "each role does its own work, and the office may do anyone's" {
 
     everyone = "seller driver depot office"
     expect let_in(all, "GET", "/delivery-plans/{sunday}") == everyone
-    for path in ["/shops", "/shops/1", "/issues", "/shops/1/recommendations"] {
+    for path in [
+      "/shops", "/shops/1", "/issues", "/shops/1/recommendations", "/shops/1/shut-days",
+    ] {
       expect let_in(all, "GET", path) == everyone
     }
   })
@@ -61,6 +64,8 @@ fn set_up_shop(name: Str) -> Customer {
   declared = seller.post("/shops/{shop}/bundles", `{"declared":{"2027-02-27":3,"2027-02-28":2}}`)
   _ = count(shop, declared.int_at("id"), [(saturday, 3), (sunday, 1)])
   _ = close_week(shop, "2027-02-22")
+  days = `{"weekdays":["monday"],"periods":[{"from":"2027-03-02","to":"2027-03-03"}]}`
+  _ = seller.put("/shops/{shop}/shut-days", days)
   _ = seller.get("/shops/{shop}/bills/2027-02-22")
   _ = seller.get("/delivery-plans/2027-03-07")
   Customer {
@@ -204,6 +209,7 @@ test "whatever a seller writes, it counts toward a limit that holds up nobody el
   (method, path, body, status) = each(
     ("POST", "/shops/1/bundles", `{"declared":{"2027-02-28":1,"2027-03-02":1}}`, 400),
     ("POST", "/shops/1/bundles", `{}`, 400),
+    ("PUT", "/shops/1/shut-days", `{"weekdays":["sunday"]}`, 200),
     ("POST", "/shops/2/bundles", `{"declared":{"2027-02-28":1}}`, 404),
     ("PUT", "/shops/1/deliveries/2027-02-28", `{"copies":1}`, 403),
   )

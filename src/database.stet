@@ -244,5 +244,13 @@ pub Migrations is db.Schema {
           add constraint admin_has_no_stored_token check (id <> 1 or token_hash is null)
         """,
     ),
+    db.step(
+      "create_calendar",
+      """
+        create table calendar (
+          shop_id bigint primary key references shop,
+          shut_days jsonb not null)
+        """,
+    ),
   ]
 }

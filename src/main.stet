@@ -20,10 +20,12 @@ import ./issues
 import ./ledger
 import ./recommendations
 import ./shops
+import ./shut_days
 
 fn add_routes(edit router: http.Router<Text>) {
   accounts.add_routes(edit router)
   shops.add_routes(edit router)
+  shut_days.add_routes(edit router)
   issues.add_routes(edit router)
   ledger.add_routes(edit router)
   deliveries.add_routes(edit router)

@@ -8,6 +8,7 @@ import server/http { SignedIn }
 import server/row
 import server/verbs { Verbs }
 import ./access { AtShop }
+import ./calendar { Weekday }
 import ./demand { PastDay }
 import ./values { Copies, Day, Paging }
 
@@ -15,8 +16,6 @@ pub fn add_routes(edit router: http.Router<Text>) {
   router.query("GET /shops/:shop/recommendations", recommend_week)
   router.query("GET /delivery-plans/:date", plan_deliveries)
 }
-
-type Weekday = monday | tuesday | wednesday | thursday | friday | saturday | sunday
 
 fn recommend_week(at: AtShop, edit tx: Tx) -> Map<Text, Int> {
   starting_copies = row.required(tx.one<Int>("select starting_copies from {at.shop()}"))

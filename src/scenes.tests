@@ -83,3 +83,10 @@ pub fn close_week(shop: Int, week: Str) -> Reply {
 }
 
 pub fn bill(shop: Int, week: Str) -> Reply { office().get("/shops/{shop}/bills/{week}") }
+
+pub fn shut(shop: Int, weekdays: [Str] = [], periods: [(Str, Str?)] = []) -> Reply {
+  names = weekdays.map(name => json.quote(name))
+  spans = periods.map(((from, to)) => json.object().put("from", from).put("to", to).finish())
+  body = "\{\"weekdays\":[{names.join(",")}],\"periods\":[{spans.join(",")}]}"
+  office().put("/shops/{shop}/shut-days", body)
+}
