@@ -34,6 +34,8 @@ An account's role is `seller`, `driver`, `depot` or `office`. The office may use
 | `GET /shops`, `GET /shops/:shop` | all | |
 | `PUT /shops/:shop/shut-days` | seller | `{weekdays: ["sunday"], periods: [{from, to}]}`, replacing what was there. Up to 50 periods, and a null `to` is for good |
 | `GET /shops/:shop/shut-days` | all | |
+| `PUT /shops/:shop/orders/:date`, `DELETE` | office | `{copies}` as a firm order, replacing any earlier one. The issue needn't exist yet |
+| `GET /shops/:shop/orders` | all | `{date, copies}`, earliest first |
 | `PUT /issues/:date` | office | `{price}` that shops pay for a copy |
 | `GET /issues` | all | |
 | `PUT /shops/:shop/deliveries/:issue` | driver | `{copies}` in all, replacing any earlier figure. 0 is a missed delivery |

@@ -117,6 +117,20 @@ pub fn AtShop.calendar_to_set(self) -> sql.Writable<Calendars, sql.Everyone> {
   Calendars.rows().restrict_to("shop_id = {@shop_id}")
 }
 
+// ## Firm orders
+
+pub type Orders {}
+Orders is tables.Shared { name = "firm_order" }
+
+pub fn AtShop.orders(self) -> sql.Rows<Orders> {
+  Orders.rows().where("shop_id = {@shop_id}").read_only()
+}
+
+pub fn AtShop.orders_to_place(self) -> sql.Writable<Orders, sql.Everyone> {
+  @must_be([:office])
+  Orders.rows().restrict_to("shop_id = {@shop_id}")
+}
+
 // ## Issues
 
 pub type Issues {}

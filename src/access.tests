@@ -5,8 +5,8 @@ import server/request_search
 import server/scenarios { Reply, TestClient, anonymous, wait }
 import server/two_worlds
 import ./scenes {
-  close_week, count, declare, deliver, new_shop, office, saturday, set_price, signed_in, sunday,
-  supplied_shop, test_keys, transfer, with_server,
+  close_week, count, declare, deliver, new_shop, office, order, saturday, set_price, signed_in,
+  sunday, supplied_shop, test_keys, transfer, with_server,
 }
 
 with scenarios
@@ -30,6 +30,8 @@ test "each role does its own work, and the office may do anyone's" {
     declared = `{"declared":{"2027-02-28":1}}`
     expect let_in(all, "POST", "/shops", `{"name":"Pier","starting_copies":5}`) == "office"
     expect let_in(all, "PUT", "/shops/1/shut-days", `{}`) == "seller office"
+    expect let_in(all, "PUT", "/shops/1/orders/{sunday}", `{"copies":9}`) == "office"
+    expect let_in(all, "DELETE", "/shops/1/orders/{sunday}") == "office"
     expect let_in(all, "PUT", "/shops/1/deliveries/{sunday}", `{"copies":9}`) == "driver office"
     expect let_in(all, "POST", "/shops/1/transfers", moved) == "driver office"
     expect let_in(all, "GET", "/shops/1/transfers") == "seller driver office"
@@ -48,6 +50,7 @@ test "each role does its own work, and the office may do anyone's" {
 
     everyone = "seller driver depot office"
     expect let_in(all, "GET", "/delivery-plans/{sunday}") == everyone
+    expect let_in(all, "GET", "/shops/1/orders") == everyone
     for path in [
       "/shops", "/shops/1", "/issues", "/shops/1/recommendations", "/shops/1/shut-days",
     ] {
@@ -66,6 +69,7 @@ fn set_up_shop(name: Str) -> Customer {
   _ = close_week(shop, "2027-02-22")
   days = `{"weekdays":["monday"],"periods":[{"from":"2027-03-02","to":"2027-03-03"}]}`
   _ = seller.put("/shops/{shop}/shut-days", days)
+  _ = order(shop, "2027-03-06", 4)
   _ = seller.get("/shops/{shop}/bills/2027-02-22")
   _ = seller.get("/delivery-plans/2027-03-07")
   Customer {
@@ -74,6 +78,8 @@ fn set_up_shop(name: Str) -> Customer {
     staff_only: [
       "/accounts/*",
       "POST /shops",
+      "PUT /shops/:shop/orders/:date",
+      "DELETE /shops/:shop/orders/:date",
       "PUT /issues/:date",
       "PUT /shops/:shop/deliveries/:issue",
       "POST /shops/:shop/transfers",

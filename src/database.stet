@@ -252,5 +252,15 @@ pub Migrations is db.Schema {
           shut_days jsonb not null)
         """,
     ),
+    db.step(
+      "create_firm_order",
+      """
+        create table firm_order (
+          shop_id bigint not null references shop,
+          date date not null,
+          copies bigint not null check (copies >= 0),
+          primary key (shop_id, date))
+        """,
+    ),
   ]
 }

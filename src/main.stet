@@ -18,6 +18,7 @@ import ./database
 import ./deliveries
 import ./issues
 import ./ledger
+import ./orders
 import ./recommendations
 import ./shops
 import ./shut_days
@@ -26,6 +27,7 @@ fn add_routes(edit router: http.Router<Text>) {
   accounts.add_routes(edit router)
   shops.add_routes(edit router)
   shut_days.add_routes(edit router)
+  orders.add_routes(edit router)
   issues.add_routes(edit router)
   ledger.add_routes(edit router)
   deliveries.add_routes(edit router)

@@ -90,3 +90,9 @@ pub fn shut(shop: Int, weekdays: [Str] = [], periods: [(Str, Str?)] = []) -> Rep
   body = "\{\"weekdays\":[{names.join(",")}],\"periods\":[{spans.join(",")}]}"
   office().put("/shops/{shop}/shut-days", body)
 }
+
+pub fn order(shop: Int, date: Str, copies: Int) -> Reply {
+  office().put("/shops/{shop}/orders/{date}", json.object().put("copies", copies).finish())
+}
+
+pub fn withdraw(shop: Int, date: Str) -> Reply { office().delete("/shops/{shop}/orders/{date}") }

@@ -1,0 +1,39 @@
+import keys { KeyChecks }
+import server/scenarios
+import ./scenes { new_shop, office, order, signed_in, test_keys, with_server, withdraw }
+
+with scenarios
+with Keys, KeyChecks = test_keys()
+
+fn listed(shop: Int) -> Text { office().get("/shops/{shop}/orders").json_at("items") }
+
+test "an order needs no issue, replaces an earlier one, and can be withdrawn" {
+  with_server(() => {
+    (kiosk, station) = (new_shop("Kiosk"), new_shop("Station"))
+    expect order(kiosk, "2030-01-01", 5).status() == 200
+    expect order(station, "2030-01-01", 7).status() == 200
+    expect order(kiosk, "2030-01-01", 100_000).body == `{"date":"2030-01-01","copies":100000}`
+    for copies in [-1, 100_001] { expect order(kiosk, "2030-01-01", copies).status() == 400 }
+    expect listed(kiosk) == `[{"date":"2030-01-01","copies":100000}]`
+
+    expect withdraw(kiosk, "2030-01-02").status() == 404
+    expect withdraw(kiosk, "2030-01-01").status() == 204
+    expect listed(kiosk) == "[]" and listed(station) == `[{"date":"2030-01-01","copies":7}]`
+  })
+}
+
+test "a seller pages through their own shop's orders by date" {
+  with_server(() => {
+    (kiosk, station) = (new_shop("Kiosk"), new_shop("Station"))
+    for (shop, day) in [(kiosk, 14), (station, 13), (kiosk, 10), (station, 15), (kiosk, 13)] {
+      expect order(shop, "2027-03-{day}", shop * 100 + day).status() == 200
+    }
+
+    (kim, path) = (signed_in("kim", "seller", kiosk), "/shops/{kiosk}/orders")
+    first = kim.get("{path}?limit=2")
+    expect [0, 1].map(index => first.int_at("items.{index}.copies")) == [110, 113]
+    expect kim.get("{path}?after={first.text_at("next")}").json_at("items")
+      == `[{"date":"2027-03-14","copies":114}]`
+    expect kim.get("/shops/{station}/orders").status() == 404
+  })
+}
