@@ -2,7 +2,7 @@
 // functions, so a handler can't forget whose rows it may use.
 
 import error
-import json { Json }
+import json { AsText, Json }
 import keys
 import sql { Row }
 import server/auth
@@ -13,7 +13,9 @@ import server/rate
 import server/row_ids
 import server/tables
 import server/verbs
+import ./calendar { ShutDays }
 import ./demand { PastDay }
+import ./values { Copies, Day }
 
 // ## Callers
 
@@ -292,3 +294,25 @@ fn sales_of(seen: sql.Rows<Shops>) -> sql.Rows<ShopDay> {
 pub fn sales(caller: SignedIn<Text>) -> sql.Rows<ShopDay> { sales_of(shops(caller)) }
 
 pub fn AtShop.sales(self) -> sql.Rows<ShopDay> { sales_of(@shop()) }
+
+// ## Plans
+
+// A shop, with what's been said about one day.
+pub data PlannedShop {
+  id: Int,
+  name: Text,
+  starting_copies: Copies,
+  shut_days: AsText<ShutDays>?,
+  ordered: Copies?,
+}
+
+pub PlannedShop is Row
+
+pub fn planned_shops(caller: SignedIn<Text>, date: Day) -> sql.Rows<PlannedShop> {
+  """
+    select shop.id, name, starting_copies, shut_days, firm_order.copies as ordered
+    from {shops(caller)}
+      left join {Calendars.rows()} on calendar.shop_id = shop.id
+      left join {Orders.rows()} on firm_order.shop_id = shop.id and firm_order.date = {date}
+    """
+}

@@ -1,16 +1,16 @@
 // Each shop's quantities by weekday, and the plan that drivers deliver to. They're worked out when
 // they're asked for, so they take in every correction.
 import json { Json }
-import sql { Row }
 import time
 import server/db { Page, Tx }
 import server/http { SignedIn }
 import server/row
 import server/verbs { Verbs }
-import ./access { AtShop }
-import ./calendar { Weekday }
+import ./access { AtShop, PlannedShop }
+import ./allotment { Basis, Want }
+import ./calendar { ShutDays, Weekday }
 import ./demand { PastDay }
-import ./values { Copies, Day, Paging }
+import ./values { Day, Paging }
 
 pub fn add_routes(edit router: http.Router<Text>) {
   router.query("GET /shops/:shop/recommendations", recommend_week)
@@ -27,8 +27,19 @@ fn recommend_week(at: AtShop, edit tx: Tx) -> Map<Text, Int> {
   })
 }
 
-data Shop is Row { id: Int, name: Text, starting_copies: Copies }
-data PlannedDelivery is Json { shop_id: Int, name: Text, copies: Int }
+// One shop's history is read at a time, so that a long one doesn't hold up other requests.
+fn want_of(caller: SignedIn<Text>, edit tx: Tx, shop: PlannedShop, date: Day) -> Want {
+  days = tx.all<PastDay>("""
+    select * from {access.sales(caller)}
+    where shop_id = {shop.id} and extract(isodow from issue)::int = {date.weekday()}
+      and issue < {date}
+    order by issue
+    """)
+  quantity = demand.recommended(shop.starting_copies, days, date.weekday(), time.date(Clock.now()))
+  allotment.want(shop.id, date, shop.ordered, shop.shut_days?.value else ShutDays {}, quantity)
+}
+
+data PlannedDelivery is Json { shop_id: Int, name: Text, copies: Int, basis: Basis }
 
 fn plan_deliveries(
   caller: SignedIn<Text>,
@@ -36,21 +47,11 @@ fn plan_deliveries(
   date: Day,
   paging: Paging,
 ) -> Page<PlannedDelivery> {
-  shops = tx.page<Shop>(access.shops(caller), "id", paging.page())
-  today = time.date(Clock.now())
-
-  // One shop's history is read at a time, so that a long one doesn't hold up other requests.
-  var items = List<PlannedDelivery>()
-  for shop in shops.items {
-    days = tx.all<PastDay>("""
-      select * from {access.sales(caller)}
-      where shop_id = {shop.id} and extract(isodow from issue)::int = {date.weekday()}
-        and issue < {date}
-      order by issue
-      """)
-    copies = demand.recommended(shop.starting_copies, days, date.weekday(), today)
-    items.push(PlannedDelivery { shop_id: shop.id, name: shop.name, copies })
-  }
+  shops = tx.page<PlannedShop>(access.planned_shops(caller, date), "id", paging.page())
+  items = shops.items.map(shop => {
+    Want { basis, wanted, .. } = want_of(caller, edit tx, shop, date)
+    PlannedDelivery { shop_id: shop.id, name: shop.name, copies: wanted, basis }
+  })
 
   Page { items, next: shops.next }
 }

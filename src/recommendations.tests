@@ -1,16 +1,13 @@
 import keys { KeyChecks }
 import server/scenarios { day, move_clock }
 import ./scenes {
-  count, declare, deliver, new_shop, office, saturday, set_price, signed_in, sunday, supplied_shop,
+  bases, boxing_day, order, plan, quantity, shut, week_after, with_three_shops, withdraw, count,
+  declare, deliver, new_shop, office, saturday, set_price, signed_in, sunday, supplied_shop,
   test_keys, transfer, with_server,
 }
 
 with scenarios
 with Keys, KeyChecks = test_keys()
-
-fn quantity(shop: Int, weekday: Str) -> Int {
-  office().get("/shops/{shop}/recommendations").int_at(weekday)
-}
 
 test "each weekday follows its own sales, as the depot corrects them" {
   with_server(() => {
@@ -55,10 +52,10 @@ test "the plan has each shop's next delivery, and shows a seller only their own"
 
     (driver, path) = (signed_in("dan", "driver"), "/delivery-plans/2027-03-06")
     first = driver.get("{path}?limit=1")
-    expect first.json_at("items") == `[{"shop_id":1,"name":"Kiosk","copies":24}]`
+    expect first.json_at("items") == `[{"shop_id":1,"name":"Kiosk","copies":24,"basis":"sales"}]`
 
     rest = driver.get("{path}?after={first.text_at("next")}").json_at("items")
-    expect rest == `[{"shop_id":2,"name":"Station","copies":15}]`
+    expect rest == `[{"shop_id":2,"name":"Station","copies":15,"basis":"sales"}]`
     expect signed_in("sam", "seller", station).get(path).json_at("items") == rest
   })
 }
@@ -87,5 +84,33 @@ test "a day's plan follows the earlier days of its weekday by date, however they
     expect quantity(shop, "saturday") == 16
     expect planned("2027-03-07") == 108 and quantity(shop, "sunday") == 108
     expect planned("0001-01-01") == 20
+  })
+}
+
+test "a shop that's shut is planned nothing, and keeps its quantity" {
+  with_three_shops((_, b, c) => {
+    _ = shut(b, ["sunday"])
+    _ = shut(c, periods: [(boxing_day, "2026-12-27")])
+    expect plan("2026-12-25") == [20, 10, 10]
+    expect plan(boxing_day) == [20, 10, 0] and bases(boxing_day) == ["sales", "sales", "shut"]
+    expect plan("2026-12-27") == [20, 0, 0] and plan("2026-12-28") == [20, 10, 10]
+    expect quantity(b, "sunday") == 10
+
+    // A period that ends doesn't reopen a shop that another has shut for good.
+    _ = shut(c, periods: [(boxing_day, none), ("2026-12-30", "2026-12-31")])
+    expect plan("2026-12-25") == [20, 10, 10] and plan("2030-01-01") == [20, 10, 0]
+  })
+}
+
+test "a firm order takes the place of a shop's quantity on that day, even if it's shut" {
+  with_three_shops((a, _, c) => {
+    _ = shut(c, ["saturday"])
+    _ = order(a, boxing_day, 0)
+    _ = order(c, boxing_day, 12)
+    expect plan(boxing_day) == [0, 10, 12] and bases(boxing_day) == ["order", "sales", "order"]
+    expect plan(week_after) == [20, 10, 0] and quantity(a, "saturday") == 20
+
+    _ = withdraw(c, boxing_day)
+    expect plan(boxing_day) == [0, 10, 0] and bases(boxing_day) == ["order", "sales", "shut"]
   })
 }

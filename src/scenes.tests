@@ -96,3 +96,30 @@ pub fn order(shop: Int, date: Str, copies: Int) -> Reply {
 }
 
 pub fn withdraw(shop: Int, date: Str) -> Reply { office().delete("/shops/{shop}/orders/{date}") }
+
+pub fn quantity(shop: Int, weekday: Str) -> Int {
+  office().get("/shops/{shop}/recommendations").int_at(weekday)
+}
+
+// Two Saturdays.
+pub const boxing_day: Str = "2026-12-26"
+pub const week_after: Str = "2027-01-02"
+
+// Starts with shops A, B and C, and those two issues.
+pub fn with_three_shops(scene: fn(Int, Int, Int)) {
+  with_server(() => {
+    for issue in [boxing_day, week_after] { expect set_price(issue, "0.80").status() == 200 }
+    scene(new_shop("A", 20), new_shop("B", 10), new_shop("C", 10))
+  })
+}
+
+// Each shop's copies in a day's plan.
+pub fn plan(date: Str) -> List<Int> {
+  page = office().get("/delivery-plans/{date}")
+  List.filled_by(page.int_at("items.size"), index => page.int_at("items.{index}.copies"))
+}
+
+pub fn bases(date: Str) -> List<Text> {
+  page = office().get("/delivery-plans/{date}")
+  List.filled_by(page.int_at("items.size"), index => page.text_at("items.{index}.basis"))
+}

@@ -6,6 +6,10 @@ import server/owned
 pub const max_copies = 100_000
 
 pub type Copies = Int where 0 <= it <= max_copies
+
+// A quantity grows with sales, and a total with the number of shops, so neither has that limit.
+pub type Count = Int where it >= 0
+
 pub type Name = Text where 1 <= it.char_count() <= 100
 pub type Money = Decimal(2)
 pub type Price = Money where 0 <= it <= 100_000
