@@ -1,4 +1,4 @@
-// What each shop wants of an issue.
+// What each shop wants of an issue, and how a print run is shared out among them.
 import json { Json }
 import time { Date }
 import ./calendar { ShutDays }
@@ -24,4 +24,59 @@ pub fn want(
   if order is some(copies) { return Want { shop_id, basis: :order, wanted: copies } }
   if shut_days.covers(date) { return Want { shop_id, basis: :shut, wanted: 0 } }
   Want { shop_id, basis: :sales, wanted: quantity }
+}
+
+// The copies that can't be cut, and those that can.
+fn Want.firm(self) -> Int {
+  if @basis == :order { @wanted } else { 0 }
+}
+
+fn Want.flexible(self) -> Int {
+  if @basis == :order { 0 } else { @wanted }
+}
+
+pub data Share { want: Want, copies: Count }
+
+pub data TooFewForOrders { ordered: Int }
+
+// Returns each shop's share, in no particular order.
+pub fn allot(wants: [Want], print_run: Count) -> List<Share> {
+  claim fails == (all_ordered(wants) > print_run)
+  claim if succeeds { is_permutation(result.map(share => share.want), wants) }
+
+  // No copy is made up, and none is held back while a shop wants it.
+  claim if succeeds {
+    result.sum(share => share.copies) == min(print_run, all_wanted(wants))
+  }
+
+  claim if succeeds {
+    every share in result {
+      share.copies <= share.want.wanted
+        and if share.want.basis == :order { share.copies == share.want.wanted }
+    }
+  }
+
+  ordered = wants.sum(want => want.firm())
+  if ordered > print_run { fail TooFewForOrders { ordered } }
+
+  (rest, asked) = (print_run - ordered, wants.sum(want => want.flexible()))
+  if asked <= rest {
+    return wants.map(want => Share { want, copies: want.wanted })
+  }
+
+  ranked = wants.sorted_by(want => (-(want.flexible() * rest % asked), want.shop_id))
+  left_over = rest - ranked.sum(want => want.flexible() * rest / asked)
+  List.filled_by(ranked.size, place => {
+    want = ranked[place]
+    extra = if place < left_over { 1 } else { 0 }
+    Share { want, copies: want.firm() + want.flexible() * rest / asked + extra }
+  })
+}
+
+// ## Proofs
+
+spec fn all_wanted(wants: [Want]) -> Int { wants.sum(want => want.wanted) }
+
+spec fn all_ordered(wants: [Want]) -> Int {
+  wants.sum(want => if want.basis == :order { want.wanted } else { 0 })
 }
