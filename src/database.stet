@@ -262,5 +262,39 @@ pub Migrations is db.Schema {
           primary key (shop_id, date))
         """,
     ),
+    // A delivery can be corrected to 0, so the stock doesn't show whether an issue has gone out. A
+    // trigger keeps this mark, so that it also covers an older copy of the server during a deploy.
+    db.step(
+      "create_delivered_mark",
+      "alter table issue add column was_delivered boolean not null default false",
+    ),
+    db.step(
+      "mark_new_deliveries",
+      """
+        create function mark_delivered() returns trigger language plpgsql as $$
+          begin
+            update issue set was_delivered = true where date = new.issue and not was_delivered;
+            return null;
+          end $$;
+        create trigger mark_delivered after insert or update of delivered on stock
+          for each row when (new.delivered > 0) execute function mark_delivered()
+        """,
+    ),
+    // A bill or a transfer is the only trace of a delivery that was corrected to 0 before now.
+    db.step(
+      "mark_old_deliveries",
+      """
+        update issue set was_delivered = true
+        where date in (
+          select issue from stock where delivered > 0
+          union select issue from bill_line
+          union select issue from transfer)
+        """,
+    ),
+    db_rules.on_update(
+      "delivered_mark_is_final",
+      "issue",
+      "new.was_delivered >= old.was_delivered",
+    ),
   ]
 }

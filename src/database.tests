@@ -3,7 +3,11 @@ import keys { KeyChecks }
 import sql
 import server/scenarios
 import server/test_db
-import ./scenes { close_week, declare, sunday, supplied_shop, test_keys, transfer, with_server }
+import ./main
+import ./scenes {
+  close_week, declare, deliver, new_shop, saturday, set_price, sunday, supplied_shop, test_keys,
+  transfer, with_server,
+}
 
 with scenarios
 with Keys, KeyChecks = test_keys()
@@ -90,5 +94,45 @@ test "the database holds credits to charges, and charges to stock, while stock i
 test "the database stores no token for the admin" {
   with_server(() => {
     expect refusal_of("update account set token_hash = 'x'").contains("admin_has_no_stored_token")
+  })
+}
+
+fn delivered_issues() -> List<Text> {
+  test_db.rows("select date from issue where was_delivered order by date").filter_map(row => row[0])
+}
+
+test "an issue is marked by its first delivered copy, for good" {
+  with_server(() => {
+    shop = new_shop()
+    for issue in [saturday, sunday] { _ = set_price(issue, "0.80") }
+    expect deliver(shop, sunday, 0).status() == 204
+      and declare(shop, [(saturday, 3)]).status() == 201
+    expect delivered_issues().is_empty()
+
+    expect deliver(shop, sunday, 1).status() == 204 and deliver(shop, sunday, 0).status() == 204
+    expect delivered_issues() == [sunday]
+    expect refusal_of("update issue set was_delivered = false").contains("delivered_mark_is_final")
+  })
+}
+
+// The 1st was delivered. The 2nd was billed and the 3rd passed on, before they were corrected to 0.
+// The 4th was missed, and the 5th has no record.
+const rows_before_dispatches: Sql = """
+  insert into shop (name, starting_copies, bill_closes_at)
+  values ('A', 20, '2027-03-10'), ('B', 10, '2027-03-10');
+  insert into issue select '2027-02-01'::date + days, 1 from generate_series(0, 4) days;
+  insert into stock values
+    (1, '2027-02-01', 5, 0, 0), (1, '2027-02-02', 5, 0, 0), (1, '2027-02-03', 0, 0, 0),
+    (2, '2027-02-03', 0, 0, 0), (1, '2027-02-04', 0, 0, 0);
+  insert into transfer (issue, from_shop_id, to_shop_id, copies)
+  values ('2027-02-03', 1, 2, 1), ('2027-02-03', 2, 1, 1);
+  with added as (insert into bill values (1, '2027-02-01', now(), 1, 5))
+  insert into bill_line values (1, '2027-02-01', '2027-02-02', 1, 5, 0, 5);
+  update stock set delivered = 0 where issue = '2027-02-02'
+  """
+
+test "an older database's issues are marked by whatever shows that they were delivered" {
+  test_db.run(main.main, Migrations.steps[..26], inserts: [rows_before_dispatches], () => {
+    expect delivered_issues() == ["2027-02-01", "2027-02-02", "2027-02-03"]
   })
 }
