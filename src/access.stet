@@ -13,6 +13,7 @@ import server/rate
 import server/row_ids
 import server/tables
 import server/verbs
+import ./allotment { Portion }
 import ./calendar { ShutDays }
 import ./demand { PastDay }
 import ./values { Copies, Day }
@@ -23,6 +24,9 @@ import ./values { Copies, Day }
 pub type Role = seller | driver | depot | office
 pub Role is Json
 pub Role is Row
+
+// The newspaper's own people, who are every role above a seller.
+pub type Employee = verbs.HasRole<Text, 1>
 
 // The first migration adds this account, which is the office's.
 pub const admin_id = 1
@@ -295,6 +299,27 @@ pub fn sales(caller: SignedIn<Text>) -> sql.Rows<ShopDay> { sales_of(shops(calle
 
 pub fn AtShop.sales(self) -> sql.Rows<ShopDay> { sales_of(@shop()) }
 
+// ## Dispatches
+
+pub type Dispatches {}
+Dispatches is tables.Shared { name = "dispatch" }
+
+pub type Shares {}
+Shares is tables.Shared { name = "share" }
+
+pub fn dispatches(_: Employee) -> sql.Rows<Dispatches> { Dispatches.rows().read_only() }
+
+pub fn dispatches_to_fix(_: Staff<Text>) -> sql.Writable<Dispatches, sql.Everyone> {
+  Dispatches.rows()
+}
+
+pub fn shares_to_fix(_: Staff<Text>) -> sql.Writable<Shares, sql.Everyone> { Shares.rows() }
+
+// A shop that has no share of an issue was due nothing.
+const portion_columns: Sql = """
+  coalesce(share.basis, 'sales') as basis, coalesce(share.copies, 0) as copies
+  """
+
 // ## Plans
 
 // A shop, with what's been said about one day.
@@ -304,15 +329,20 @@ pub data PlannedShop {
   starting_copies: Copies,
   shut_days: AsText<ShutDays>?,
   ordered: Copies?,
+  is_dispatched: Bool,
+  portion: Portion,
 }
 
 pub PlannedShop is Row
 
 pub fn planned_shops(caller: SignedIn<Text>, date: Day) -> sql.Rows<PlannedShop> {
   """
-    select shop.id, name, starting_copies, shut_days, firm_order.copies as ordered
+    select shop.id, name, starting_copies, shut_days, firm_order.copies as ordered,
+      exists (select 1 from {Dispatches.rows()} where dispatch.issue = {date}) as is_dispatched,
+      {portion_columns}
     from {shops(caller)}
       left join {Calendars.rows()} on calendar.shop_id = shop.id
       left join {Orders.rows()} on firm_order.shop_id = shop.id and firm_order.date = {date}
+      left join {Shares.rows()} on share.shop_id = shop.id and share.issue = {date}
     """
 }

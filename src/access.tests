@@ -5,8 +5,8 @@ import server/request_search
 import server/scenarios { Reply, TestClient, anonymous, wait }
 import server/two_worlds
 import ./scenes {
-  close_week, count, declare, deliver, new_shop, office, order, saturday, set_price, signed_in,
-  sunday, supplied_shop, test_keys, transfer, with_server,
+  close_week, count, declare, deliver, dispatch, new_shop, office, order, saturday, set_price,
+  signed_in, sunday, supplied_shop, test_keys, transfer, with_server,
 }
 
 with scenarios
@@ -44,6 +44,8 @@ test "each role does its own work, and the office may do anyone's" {
     expect let_in(all, "GET", "/shops/1/bills") == "seller office"
     expect let_in(all, "GET", "/shops/1/bills/2027-02-22") == "seller office"
     expect let_in(all, "PUT", "/issues/2027-03-01", `{"price":1}`) == "office"
+    expect let_in(all, "PUT", "/dispatches/2027-03-01", `{}`) == "office"
+    expect let_in(all, "GET", "/dispatches/2027-03-01") == "driver depot office"
     expect let_in(all, "POST", "/accounts", `{"name":"new","role":"office"}`) == "office"
     expect let_in(all, "POST", "/accounts/6/token") == "office"
     expect let_in(all, "GET", "/accounts") == "office"
@@ -70,6 +72,8 @@ fn set_up_shop(name: Str) -> Customer {
   days = `{"weekdays":["monday"],"periods":[{"from":"2027-03-02","to":"2027-03-03"}]}`
   _ = seller.put("/shops/{shop}/shut-days", days)
   _ = order(shop, "2027-03-06", 4)
+  _ = set_price("2027-03-06", "0.80")
+  _ = dispatch("2027-03-06")
   _ = seller.get("/shops/{shop}/bills/2027-02-22")
   _ = seller.get("/delivery-plans/2027-03-07")
   Customer {
@@ -77,6 +81,7 @@ fn set_up_shop(name: Str) -> Customer {
     staff: [office()],
     staff_only: [
       "/accounts/*",
+      "/dispatches/*",
       "POST /shops",
       "PUT /shops/:shop/orders/:date",
       "DELETE /shops/:shop/orders/:date",

@@ -1,13 +1,16 @@
 // What each shop wants of an issue, and how a print run is shared out among them.
 import json { Json }
+import sql { Row }
 import time { Date }
 import ./calendar { ShutDays }
 import ./values { Copies, Count }
 
 pub type Basis = order | shut | sales
 pub Basis is Json
+pub Basis is Row
 
 pub data Want { shop_id: Int, basis: Basis, wanted: Count }
+pub Want is Row
 
 pub fn want(
   shop_id: Int,
@@ -36,6 +39,11 @@ fn Want.flexible(self) -> Int {
 }
 
 pub data Share { want: Want, copies: Count }
+pub Share is Row
+
+// What a shop is down for on one day.
+pub data Portion { basis: Basis, copies: Count }
+pub Portion is Row
 
 pub data TooFewForOrders { ordered: Int }
 

@@ -296,5 +296,25 @@ pub Migrations is db.Schema {
       "issue",
       "new.was_delivered >= old.was_delivered",
     ),
+    db.step(
+      "create_dispatch",
+      """
+        create table dispatch (
+          issue date primary key references issue,
+          print_run bigint not null,
+          wanted bigint not null,
+          allotted bigint not null,
+          constraint allots_all_it_can check (allotted = least(print_run, wanted)));
+        create table share (
+          issue date not null references dispatch,
+          shop_id bigint not null references shop,
+          basis text not null check (basis in ('order', 'shut', 'sales')),
+          wanted bigint not null,
+          copies bigint not null,
+          primary key (issue, shop_id),
+          constraint share_is_wanted check (copies between 0 and wanted),
+          constraint order_is_met check (basis <> 'order' or copies = wanted))
+        """,
+    ),
   ]
 }

@@ -16,6 +16,7 @@ import ./bills
 import ./bundles
 import ./database
 import ./deliveries
+import ./dispatches
 import ./issues
 import ./ledger
 import ./orders
@@ -34,6 +35,7 @@ fn add_routes(edit router: http.Router<Text>) {
   bundles.add_routes(edit router)
   bills.add_routes(edit router)
   recommendations.add_routes(edit router)
+  dispatches.add_routes(edit router)
   router.health("/healthz", () => true)
 }
 

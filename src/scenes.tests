@@ -123,3 +123,8 @@ pub fn bases(date: Str) -> List<Text> {
   page = office().get("/delivery-plans/{date}")
   List.filled_by(page.int_at("items.size"), index => page.text_at("items.{index}.basis"))
 }
+
+pub fn dispatch(issue: Str, print_run: Int? = none) -> Reply {
+  body = if print_run is some(copies) { "\{\"print_run\":{copies}}" } else { "\{}" }
+  office().put("/dispatches/{issue}", body)
+}

@@ -1,0 +1,69 @@
+// A dispatch fixes each shop's share of an issue's print run.
+import error
+import json { Json }
+import sql { Row }
+import server/db { Tx }
+import server/http { Staff }
+import server/verbs { Verbs }
+import ./access { Employee, PlannedShop }
+import ./allotment { Share }
+import ./recommendations
+import ./values { Day }
+
+pub fn add_routes(edit router: http.Router<Text>) {
+  router.change("PUT /dispatches/:issue", dispatch_issue)
+  router.query("GET /dispatches/:issue", show_dispatch)
+}
+
+type PrintRun = Int where 0 <= it <= 10_000_000
+
+data NewDispatch is Json { print_run: PrintRun? }
+data Dispatch is Json, Row { issue: Day, print_run: Int, wanted: Int, allotted: Int, spare: Int }
+data StoredShare is Row { issue: Day, share: Share }
+
+fn dispatch_issue(office: Staff<Text>, edit tx: Tx, issue: Day, new: NewDispatch) -> Dispatch {
+  lock_undelivered(office, edit tx, issue)
+
+  caller = http.caller_of_staff(office)
+  shops = tx.all<PlannedShop>("select * from {access.planned_shops(caller, issue)}")
+  wants = shops.map(shop => recommendations.want_of(caller, edit tx, shop, issue))
+  wanted = wants.sum(want => want.wanted)
+  print_run = new.print_run else wanted
+  shares = allotment.allot(wants, print_run) catch e {
+    fail error.conflict("the firm orders alone need {e.ordered} copies", code: "too_few_for_orders")
+  }
+
+  allotted = shares.sum(share => share.copies)
+  tx.execute("""
+    insert into {access.dispatches_to_fix(office)} (issue, print_run, wanted, allotted)
+    values ({issue}, {print_run}, {wanted}, {allotted})
+    on conflict (issue) do update set
+      print_run = excluded.print_run,
+      wanted = excluded.wanted,
+      allotted = excluded.allotted
+    """)
+  stored = access.shares_to_fix(office)
+  tx.execute("delete from {stored} where issue = {issue}")
+  _ = tx.insert_all(stored, shares.map(share => StoredShare { issue, share }))
+  Dispatch { issue, print_run, wanted, allotted, spare: print_run - allotted }
+}
+
+// An issue's first delivery marks its row, so with this lock it either waits for the dispatch or
+// stops it. Serializable alone would let a dispatch be saved after a delivery had been answered.
+fn lock_undelivered(office: Staff<Text>, edit tx: Tx, issue: Day) {
+  was_delivered = tx.one<Bool>("""
+    select was_delivered from {access.issues_to_price(office)} where date = {issue}
+    for no key update
+    """)
+    else fail error.new(404, "there's no such issue", code: "no_such_issue")
+
+  if was_delivered {
+    fail error.conflict("copies of that issue have been delivered", code: "already_delivered")
+  }
+}
+
+fn show_dispatch(employee: Employee, edit tx: Tx, issue: Day) -> Dispatch {
+  error.found(tx.one<Dispatch>("""
+    select *, print_run - allotted as spare from {access.dispatches(employee)} where issue = {issue}
+    """))
+}

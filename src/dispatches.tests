@@ -1,0 +1,92 @@
+import arrays
+import keys { KeyChecks }
+import server/scenarios
+import ./scenes {
+  bases, boxing_day, count, declare, deliver, dispatch, new_shop, office, order, plan, set_price,
+  shut, test_keys, week_after, with_server, with_three_shops, withdraw,
+}
+
+with scenarios
+with Keys, KeyChecks = test_keys()
+
+// The print run, and the copies that are wanted, allotted and spare.
+fn totals(issue: Str) -> [Int; 4] {
+  reply = office().get("/dispatches/{issue}")
+  arrays.map(["print_run", "wanted", "allotted", "spare"], field => reply.int_at(field))
+}
+
+test "each dispatch of an issue shares out its print run afresh" {
+  with_three_shops((_, _, _) => {
+    body = `{"issue":"2026-12-26","print_run":50,"wanted":40,"allotted":40,"spare":10}`
+    expect dispatch(boxing_day, 50).body == body
+    expect office().get("/dispatches/{boxing_day}").body == body
+    expect plan(boxing_day) == [20, 10, 10]
+
+    expect dispatch(boxing_day, 30).status() == 200
+    expect plan(boxing_day) == [15, 8, 7] and totals(boxing_day) == [30, 40, 30, 0]
+    expect plan(week_after) == [20, 10, 10]
+    expect dispatch(boxing_day, 2).status() == 200 and plan(boxing_day) == [1, 1, 0]
+    expect dispatch(boxing_day).status() == 200
+    expect plan(boxing_day) == [20, 10, 10] and totals(boxing_day) == [40, 40, 40, 0]
+  })
+}
+
+test "a dispatch meets the firm orders, or is refused and changes nothing" {
+  with_three_shops((_, _, c) => {
+    _ = shut(c, periods: [(boxing_day, boxing_day)])
+    _ = order(c, boxing_day, 12)
+    expect dispatch(boxing_day, 22).int_at("wanted") == 42
+    expect plan(boxing_day) == [7, 3, 12] and bases(boxing_day) == ["sales", "sales", "order"]
+
+    refused = dispatch(boxing_day, 11)
+    expect refused.status() == 409 and refused.text_at("code") == "too_few_for_orders"
+    expect plan(boxing_day) == [7, 3, 12] and totals(boxing_day) == [22, 42, 22, 0]
+    expect dispatch(boxing_day, 12).status() == 200 and plan(boxing_day) == [0, 0, 12]
+
+    // Neither a withdrawn order nor a new one, even for a new shop, changes what's fixed.
+    _ = withdraw(c, boxing_day)
+    _ = order(new_shop("D"), boxing_day, 3)
+    expect plan(boxing_day) == [0, 0, 12, 0]
+    expect bases(boxing_day) == ["sales", "sales", "order", "sales"]
+  })
+}
+
+test "a plan stays as it was dispatched, and the first delivered copy makes that final" {
+  with_three_shops((a, b, c) => {
+    _ = deliver(a, boxing_day, 20)
+    bundle = declare(a, [(boxing_day, 2)]).int_at("id")
+    expect dispatch(week_after).status() == 200 and plan(week_after) == [19, 10, 10]
+
+    _ = count(a, bundle, [(boxing_day, 10)])
+    _ = shut(b, ["saturday"])
+    _ = new_shop("D", 5)
+    expect plan(week_after) == [19, 10, 10, 0] and bases(week_after) == ["sales"; 4]
+
+    expect deliver(c, week_after, 0).status() == 204
+    expect dispatch(week_after).status() == 200 and plan(week_after) == [15, 0, 10, 5]
+
+    for copies in [10, 0] {
+      expect deliver(c, week_after, copies).status() == 204
+      refused = dispatch(week_after, 3)
+      expect refused.status() == 409 and refused.text_at("code") == "already_delivered"
+      expect dispatch(week_after).status() == 409
+    }
+
+    expect plan(week_after) == [15, 0, 10, 5] and totals(week_after) == [30, 30, 30, 0]
+    expect dispatch(boxing_day).status() == 409
+    expect office().get("/dispatches/{boxing_day}").status() == 404
+  })
+}
+
+test "a dispatch needs an issue and a print run that's in range, but no shops" {
+  with_server(() => {
+    _ = set_price(week_after, "0.80")
+    for print_run in [-1, 10_000_001] { expect dispatch(week_after, print_run).status() == 400 }
+    expect dispatch("2026-12-25").status() == 404
+    expect office().get("/dispatches/{week_after}").status() == 404
+
+    expect dispatch(week_after, 10_000_000).int_at("spare") == 10_000_000
+    _ = new_shop()
+    expect plan(week_after) == [0]
+  })
+}
