@@ -6,6 +6,10 @@ import server/jobs_sql
 
 pub type Migrations {}
 
+// These are part of the steps that use them, so they mustn't be edited either.
+const new_is_undelivered: Literal = "(select not was_delivered from issue where date = new.issue)"
+const old_is_undelivered: Literal = "(select not was_delivered from issue where date = old.issue)"
+
 // At startup the server runs any of these that it hasn't run before. To change a table, add a step
 // at the end, and never edit one that has run.
 pub Migrations is db.Schema {
@@ -316,5 +320,19 @@ pub Migrations is db.Schema {
           constraint order_is_met check (basis <> 'order' or copies = wanted))
         """,
     ),
+    db_rules.always(
+      "shares_add_up",
+      "dispatch",
+      """
+        allotted = (select coalesce(sum(copies), 0) from share where issue = dispatch.issue)
+          and wanted = (select coalesce(sum(wanted), 0) from share where issue = dispatch.issue)
+        """,
+    ),
+    db_rules.on_insert("dispatch_precedes_delivery", "dispatch", new_is_undelivered),
+    db_rules.on_update("dispatch_is_final", "dispatch", old_is_undelivered),
+    db_rules.on_delete("dispatch_is_kept", "dispatch", old_is_undelivered),
+    db_rules.on_insert("share_precedes_delivery", "share", new_is_undelivered),
+    db_rules.on_update("share_is_final", "share", "false"),
+    db_rules.on_delete("share_is_kept", "share", old_is_undelivered),
   ]
 }

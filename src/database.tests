@@ -5,8 +5,8 @@ import server/scenarios
 import server/test_db
 import ./main
 import ./scenes {
-  close_week, declare, deliver, new_shop, saturday, set_price, sunday, supplied_shop, test_keys,
-  transfer, with_server,
+  close_week, declare, deliver, boxing_day, dispatch, order, week_after, with_three_shops, new_shop,
+  saturday, set_price, sunday, supplied_shop, test_keys, transfer, with_server,
 }
 
 with scenarios
@@ -134,5 +134,35 @@ const rows_before_dispatches: Sql = """
 test "an older database's issues are marked by whatever shows that they were delivered" {
   test_db.run(main.main, Migrations.steps[..26], inserts: [rows_before_dispatches], () => {
     expect delivered_issues() == ["2027-02-01", "2027-02-02", "2027-02-03"]
+  })
+}
+
+test "the database holds a dispatch's shares to the print run and to what's wanted" {
+  with_three_shops((_, _, c) => {
+    _ = order(c, boxing_day, 12)
+    expect dispatch(boxing_day, 22).status() == 200
+    expect refusal_of("update dispatch set print_run = 23").contains("allots_all_it_can")
+    expect refusal_of("update dispatch set wanted = 43").contains("shares_add_up")
+    expect refusal_of("update dispatch set print_run = 23, allotted = 23").contains("shares_add_up")
+    expect refusal_of("delete from share where shop_id = 1").contains("shares_add_up")
+    expect refusal_of("update share set copies = 21 where shop_id = 1").contains("share_is_wanted")
+    expect refusal_of("update share set copies = 11 where shop_id = 3").contains("order_is_met")
+  })
+}
+
+test "the database refuses any change to a dispatch once a copy has been delivered" {
+  with_three_shops((a, b, _) => {
+    _ = order(b, boxing_day, 0)
+    expect dispatch(boxing_day).status() == 200 and new_shop("D") == 4
+    for issue in [boxing_day, week_after] { expect deliver(a, issue, 1).status() == 204 }
+
+    expect refusal_of("update dispatch set print_run = 99").contains("dispatch_is_final")
+    expect refusal_of("update share set basis = 'sales'").contains("share_is_final")
+    expect refusal_of("delete from share where copies = 0").contains("share_is_kept")
+    expect refusal_of("with gone as (delete from share) delete from dispatch").contains("_is_kept")
+    expect refusal_of("insert into share values ('2026-12-26', 4, 'shut', 0, 0)")
+      .contains("share_precedes_delivery")
+    expect refusal_of("insert into dispatch values ('2027-01-02', 0, 0, 0)")
+      .contains("dispatch_precedes_delivery")
   })
 }

@@ -1,9 +1,10 @@
 import arrays
 import keys { KeyChecks }
-import server/scenarios
+import tasks
+import server/scenarios { Reply, checkpoint }
 import ./scenes {
-  bases, boxing_day, count, declare, deliver, dispatch, new_shop, office, order, plan, set_price,
-  shut, test_keys, week_after, with_server, with_three_shops, withdraw,
+  bases, boxing_day, deadlock, transfer, count, declare, deliver, dispatch, new_shop, office, order,
+  plan, set_price, shut, test_keys, week_after, with_server, with_three_shops, withdraw,
 }
 
 with scenarios
@@ -88,5 +89,78 @@ test "a dispatch needs an issue and a print run that's in range, but no shops" {
     expect dispatch(week_after, 10_000_000).int_at("spare") == 10_000_000
     _ = new_shop()
     expect plan(week_after) == [0]
+  })
+}
+
+test "of dispatches that arrive at once, one stands whole" {
+  with_three_shops((_, _, _) => {
+    runs = [(2, [1, 1, 0]), (30, [15, 8, 7]), (50, [20, 10, 10])]
+    expect tasks.map(runs, ((print_run, _)) => dispatch(boxing_day, print_run).status()) == [200; 3]
+    expect runs.any(((print_run, shares)) => {
+      totals(boxing_day)[0] == print_run and plan(boxing_day) == shares
+    })
+  })
+}
+
+test "the plan that's read after a delivery is final, even if a dispatch was under way" {
+  with_three_shops((a, _, _) => {
+    // These want nothing, but the dispatch takes longer than a delivery to find that out.
+    for _ in 0..30 { _ = new_shop(starting_copies: 0) }
+    expect dispatch(boxing_day).status() == 200
+
+    (status, seen) = tasks.all(
+      () => dispatch(boxing_day, 30).status(),
+      () => {
+        expect deliver(a, boxing_day, 20).status() == 204
+        plan(boxing_day)
+      },
+    )
+
+    expect plan(boxing_day) == seen
+    expect (status, seen[0]) is (200, 15) | (409, 20)
+  })
+}
+
+type ShopId = Int where 1 <= it <= 3
+
+// The dispatch and the deliveries are of the later issue, which nothing has delivered yet.
+type Write =
+  | dispatch
+  | confirm_price
+  | deliver(ShopId)
+  | order(ShopId)
+  | shut(ShopId)
+  | declare(ShopId)
+  | transfer(ShopId)
+
+type Writes = List<Write> where 8 <= it.size <= 12
+
+fn Write.send(self) -> Reply {
+  match self {
+    :dispatch => dispatch(week_after, 30)
+    :confirm_price => set_price(week_after, "0.80")
+    :deliver(shop) => deliver(shop, week_after, 5)
+    :order(shop) => order(shop, week_after, 5)
+    :shut(shop) => shut(shop, ["saturday"])
+    :declare(shop) => declare(shop, [(week_after, 1), (boxing_day, 1)])
+    :transfer(shop) => transfer(shop, shop % 3 + 1, boxing_day, 1)
+  }
+}
+
+test "whichever writes race a dispatch, none deadlocks, and only a delivery stops it" (
+  writes: Writes,
+) {
+  set_time_limit(5m)
+  with_three_shops((a, b, c) => {
+    for shop in [a, b, c] { _ = deliver(shop, boxing_day, 20) }
+
+    since = checkpoint()
+    replies = tasks.map_index(writes.size, index => writes[index].send())
+    expect not since.was_logged(deadlock)
+    for reply in replies {
+      if reply.status() is 200..=204 { continue }
+      expect reply.text_at("code") == "already_delivered"
+        and writes.any(write => write is :deliver(_))
+    }
   })
 }

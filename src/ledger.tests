@@ -2,16 +2,12 @@ import keys { KeyChecks }
 import tasks
 import server/scenarios { Reply, checkpoint }
 import ./scenes {
-  close_week, count, declare, deliver, figures, new_shop, set_price, saturday, sunday,
+  close_week, count, deadlock, declare, deliver, figures, new_shop, set_price, saturday, sunday,
   supplied_shop, test_keys, transfer, with_server,
 }
 
 with scenarios
 with Keys, KeyChecks = test_keys()
-
-// Postgres takes a second to notice a deadlock, and other requests pile up behind it. The request
-// is then run again, so only the log shows it, by this code.
-const deadlock: Str = "40P01"
 
 test "transfers that cross don't hold each other up" {
   with_server(() => {

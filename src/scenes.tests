@@ -128,3 +128,7 @@ pub fn dispatch(issue: Str, print_run: Int? = none) -> Reply {
   body = if print_run is some(copies) { "\{\"print_run\":{copies}}" } else { "\{}" }
   office().put("/dispatches/{issue}", body)
 }
+
+// Postgres takes a second to notice a deadlock, and other requests pile up behind it. The request
+// is then run again, so only the log shows it, by this code.
+pub const deadlock: Str = "40P01"
