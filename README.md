@@ -51,6 +51,7 @@ An account's role is `seller`, `driver`, `depot` or `office`. The office may use
 | `GET /delivery-plans/:date` | all | Each shop's `copies` on that day, and their `basis`: `order`, `shut` or `sales` |
 | `PUT /dispatches/:issue` | office | `{print_run}`, up to 10,000,000, or `{}` for all that's wanted. Fixes that day's plan, and can be repeated until a copy is delivered |
 | `GET /dispatches/:issue` | driver, depot | `{issue, print_run, wanted, allotted, spare}` |
+| `GET /dispatches/:issue/shortfalls` | driver, depot | `{shop_id, name, copies, delivered}` for each shop that was delivered less than its share |
 
 Send an `Idempotency-Key` header with a bundle or a transfer, so that a retry within a day isn't recorded twice. A list gives up to 100 `items`, and a `next` to pass as `?after=`. A refusal has an `error`, and may have a `code`. A number of copies or a price can be up to 100,000, and a bundle can mix up to 366 issues. A shop can declare an issue in up to 100 bundles, and after that only the depot's count can add to it. Each copy of the server lets a seller send 120 writes at once and then one every 5 seconds, and answers 429 beyond that.
 

@@ -315,6 +315,19 @@ pub fn dispatches_to_fix(_: Staff<Text>) -> sql.Writable<Dispatches, sql.Everyon
 
 pub fn shares_to_fix(_: Staff<Text>) -> sql.Writable<Shares, sql.Everyone> { Shares.rows() }
 
+pub data Shortfall { shop_id: Int, name: Text, copies: Int, delivered: Int }
+pub Shortfall is Json, Row
+
+pub fn shortfalls(_: Employee, issue: Day) -> sql.Rows<Shortfall> {
+  """
+    select share.shop_id, name, copies, coalesce(delivered, 0) as delivered
+    from {Shares.rows()}
+      join {Shops.rows()} on shop.id = share.shop_id
+      left join {Stocks.rows()} on stock.shop_id = share.shop_id and stock.issue = share.issue
+    where share.issue = {issue} and coalesce(delivered, 0) < copies
+    """
+}
+
 // A shop that has no share of an issue was due nothing.
 const portion_columns: Sql = """
   coalesce(share.basis, 'sales') as basis, coalesce(share.copies, 0) as copies

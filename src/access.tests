@@ -46,6 +46,7 @@ test "each role does its own work, and the office may do anyone's" {
     expect let_in(all, "PUT", "/issues/2027-03-01", `{"price":1}`) == "office"
     expect let_in(all, "PUT", "/dispatches/2027-03-01", `{}`) == "office"
     expect let_in(all, "GET", "/dispatches/2027-03-01") == "driver depot office"
+    expect let_in(all, "GET", "/dispatches/2027-03-01/shortfalls") == "driver depot office"
     expect let_in(all, "POST", "/accounts", `{"name":"new","role":"office"}`) == "office"
     expect let_in(all, "POST", "/accounts/6/token") == "office"
     expect let_in(all, "GET", "/accounts") == "office"

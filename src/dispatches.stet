@@ -2,17 +2,18 @@
 import error
 import json { Json }
 import sql { Row }
-import server/db { Tx }
+import server/db { Page, Tx }
 import server/http { Staff }
 import server/verbs { Verbs }
-import ./access { Employee, PlannedShop }
+import ./access { Employee, PlannedShop, Shortfall }
 import ./allotment { Share }
 import ./recommendations
-import ./values { Day }
+import ./values { Day, Paging }
 
 pub fn add_routes(edit router: http.Router<Text>) {
   router.change("PUT /dispatches/:issue", dispatch_issue)
   router.query("GET /dispatches/:issue", show_dispatch)
+  router.query("GET /dispatches/:issue/shortfalls", list_shortfalls)
 }
 
 type PrintRun = Int where 0 <= it <= 10_000_000
@@ -66,4 +67,9 @@ fn show_dispatch(employee: Employee, edit tx: Tx, issue: Day) -> Dispatch {
   error.found(tx.one<Dispatch>("""
     select *, print_run - allotted as spare from {access.dispatches(employee)} where issue = {issue}
     """))
+}
+
+fn list_shortfalls(employee: Employee, edit tx: Tx, issue: Day, paging: Paging) -> Page<Shortfall> {
+  _ = show_dispatch(employee, edit tx, issue)  // An issue with no dispatch gets 404.
+  tx.page<Shortfall>(access.shortfalls(employee, issue), "shop_id", paging.page())
 }

@@ -4,7 +4,7 @@ import tasks
 import server/scenarios { Reply, checkpoint }
 import ./scenes {
   bases, boxing_day, deadlock, transfer, count, declare, deliver, dispatch, new_shop, office, order,
-  plan, set_price, shut, test_keys, week_after, with_server, with_three_shops, withdraw,
+  plan, set_price, shut, signed_in, test_keys, week_after, with_server, with_three_shops, withdraw,
 }
 
 with scenarios
@@ -89,6 +89,51 @@ test "a dispatch needs an issue and a print run that's in range, but no shops" {
     expect dispatch(week_after, 10_000_000).int_at("spare") == 10_000_000
     _ = new_shop()
     expect plan(week_after) == [0]
+  })
+}
+
+test "the shortfalls are the shops that were delivered less than their share" {
+  with_three_shops((a, b, c) => {
+    path = "/dispatches/{boxing_day}/shortfalls"
+    expect office().get(path).status() == 404
+    for issue in [boxing_day, week_after] { _ = dispatch(issue) }
+    _ = new_shop("D")
+    _ = deliver(a, boxing_day, 2)
+    _ = deliver(b, boxing_day, 10)
+
+    // Neither another issue nor copies that were passed on make up a delivery.
+    _ = deliver(c, week_after, 10)
+    expect transfer(b, c, boxing_day, 10).status() == 201
+
+    first = office().get("{path}?limit=1")
+    expect first.json_at("items") == `[{"shop_id":1,"name":"A","copies":20,"delivered":2}]`
+    rest = office().get("{path}?after={first.text_at("next")}").json_at("items")
+    expect rest == `[{"shop_id":3,"name":"C","copies":10,"delivered":0}]`
+
+    expect deliver(a, boxing_day, 21).status() == 204
+    expect office().get(path).json_at("items") == rest
+  })
+}
+
+test "a seller sees their own share, but only the newspaper's people see the dispatch" {
+  with_three_shops((a, b, _) => {
+    expect dispatch(boxing_day, 30).status() == 200
+    (seller, driver) = (signed_in("sam", "seller", b), signed_in("dan", "driver"))
+    (path, shut_days) = ("/dispatches/{boxing_day}", "/shops/{b}/shut-days")
+    sundays = `{"weekdays":["sunday"],"periods":[]}`
+
+    expect seller.get("/delivery-plans/{boxing_day}").json_at("items")
+      == `[{"shop_id":2,"name":"B","copies":8,"basis":"sales"}]`
+    expect seller.put(shut_days, sundays).status() == 200
+    for list in ["shut-days", "orders"] { expect seller.get("/shops/{a}/{list}").status() == 404 }
+    expect seller.put("/shops/{b}/orders/{boxing_day}", `{"copies":9}`).status() == 403
+
+    for read in [path, "{path}/shortfalls"] {
+      expect seller.get(read).status() == 403 and driver.get(read).status() == 200
+    }
+
+    expect driver.get(shut_days).body == sundays and driver.put(shut_days, sundays).status() == 403
+    for client in [seller, driver] { expect client.put(path, `{}`).status() == 403 }
   })
 }
 
