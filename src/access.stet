@@ -286,12 +286,13 @@ pub ShopDay is Row
 
 fn sales_of(seen: sql.Rows<Shops>) -> sql.Rows<ShopDay> {
   """
-    select stock.shop_id, stock.issue, delivered, transferred, returned,
+    select stock.shop_id, stock.issue, delivered, transferred, returned, {portion_columns},
       exists (
         select 1 from {BundleLines.rows()}
         where bundle_line.shop_id = stock.shop_id and bundle_line.issue = stock.issue
           and bundle_line.source = 'declared' and bundle_line.copies = 0) as is_declared_sold_out
     from {Stocks.rows()} join {seen} on shop.id = stock.shop_id
+      left join {Shares.rows()} on share.issue = stock.issue and share.shop_id = stock.shop_id
     """
 }
 

@@ -1,6 +1,7 @@
 // How many copies a shop should get on one weekday, going by what it sold on that weekday before.
 import sql { Row }
 import time { Date }
+import ./allotment { Portion }
 import ./stock { Stock }
 import ./values { Day }
 
@@ -8,25 +9,31 @@ import ./values { Day }
 // counts as one once the seller has said so, or it's this many days old.
 const days_to_return = 14
 
-pub data PastDay { issue: Day, stock: Stock, is_declared_sold_out: Bool }
+// `portion` is what the day's dispatch gave the shop. With no dispatch, it's 0 copies for `sales`.
+pub data PastDay { issue: Day, stock: Stock, is_declared_sold_out: Bool, portion: Portion }
 pub PastDay is Row
 
 fn PastDay.are_sales_known(self, today: Date) -> Bool {
   @stock.returned > 0 or @is_declared_sold_out or time.days_between(@issue, today) >= days_to_return
 }
 
+fn PastDay.is_missed_or_short(self) -> Bool {
+  @stock.delivered == 0 or @stock.delivered < @portion.copies
+}
+
 // Returns what one more day makes of the quantity.
 fn adjusted(quantity: Int, day: PastDay, today: Date) -> Int {
   claim result == quantity_after_day(quantity, day, today)
 
-  if not day.are_sales_known(today) { return quantity }
+  if day.portion.basis != :sales or not day.are_sales_known(today) { return quantity }
 
   sold = day.stock.sold()
   is_sellout = sold == day.stock.received()
   spare = if is_sellout { sold.ceil_div(5) } else { 1 }
 
-  // After a missed delivery, any copies that other shops lent came too late to show the demand.
-  could_have_sold_more = is_sellout or day.stock.delivered == 0
+  // After a missed or short delivery, copies that other shops lent came too late to show the
+  // demand.
+  could_have_sold_more = is_sellout or day.is_missed_or_short()
   kept = if could_have_sold_more { quantity } else { (quantity + sold).ceil_div(2) }
   max(kept, sold + spare)
 }
@@ -59,9 +66,10 @@ spec fn awaits_returns(day: PastDay, today: Date) -> Bool {
 spec fn quantity_after_day(quantity: Int, day: PastDay, today: Date) -> Int {
   received = day.stock.delivered + day.stock.transferred
   sold = max(received - day.stock.returned, 0)
+  if day.portion.basis is :shut | :order { return quantity }
   if awaits_returns(day, today) { return quantity }
   if sold == received { return max(quantity, (sold * 6).ceil_div(5)) }
-  if day.stock.delivered == 0 { return max(quantity, sold + 1) }
+  if day.stock.delivered < max(day.portion.copies, 1) { return max(quantity, sold + 1) }
   max((quantity + sold).ceil_div(2), sold + 1)
 }
 
@@ -70,8 +78,8 @@ spec fn quantity_after(start: Int, days: [PastDay], today: Date) -> Int {
   quantity_after_day(quantity_after(start, days[..days.size - 1], today), last, today)
 }
 
-// Take any shop's history, and put a missed delivery, or a day with no returns, anywhere in it. On
-// every weekday, the shop gets at least as many copies as it would have without that day.
+// Take any shop's history, and put a missed or short delivery, or a day with no returns, anywhere
+// in it. On every weekday, the shop gets at least as many copies as it would have without that day.
 pub proof fn missed_day_or_sellout_never_lowers(
   start: Int,
   history: [PastDay],
@@ -81,7 +89,9 @@ pub proof fn missed_day_or_sellout_never_lowers(
   today: Date,
 ) {
   require index < history.size, without_day == history[..index] + history[index + 1..]
-  require history[index].stock.delivered == 0 or history[index].stock.returned == 0
+  require history[index].stock.delivered == 0
+    or history[index].stock.delivered < history[index].portion.copies
+    or history[index].stock.returned == 0
   claim recommended(start, history, weekday, today)
     >= recommended(start, without_day, weekday, today)
 
@@ -89,6 +99,27 @@ pub proof fn missed_day_or_sellout_never_lowers(
   with_day = days_on(weekday, history[..index + 1])
   later = days_on(weekday, history[index + 1..])
   lead_is_kept(start, with_day, earlier, later, today)
+}
+
+// A day that was dispatched as shut or as an order changes no quantity, whatever was sold.
+pub proof fn shut_or_ordered_day_is_left_out(
+  start: Int,
+  history: [PastDay],
+  without_day: [PastDay],
+  index: Size,
+  weekday: Int,
+  today: Date,
+) {
+  require index < history.size, without_day == history[..index] + history[index + 1..]
+  require history[index].portion.basis is :shut | :order
+  claim recommended(start, history, weekday, today)
+    == recommended(start, without_day, weekday, today)
+
+  earlier = days_on(weekday, history[..index])
+  with_day = days_on(weekday, history[..index + 1])
+  later = days_on(weekday, history[index + 1..])
+  lead_is_kept(start, with_day, earlier, later, today)
+  lead_is_kept(start, earlier, with_day, later, today)
 }
 
 proof fn lead_is_kept(start: Int, high: [PastDay], low: [PastDay], later: [PastDay], today: Date) {
@@ -100,7 +131,8 @@ proof fn lead_is_kept(start: Int, high: [PastDay], low: [PastDay], later: [PastD
   }
 }
 
-// After a day whose sales are known, a sellout included, the shop gets more than it sold.
+// After a day that counts and whose sales are known, even a sellout, the shop gets more than it
+// sold.
 pub proof fn exceeds_the_latest_sales(
   start: Int,
   history: [PastDay],
@@ -109,6 +141,6 @@ pub proof fn exceeds_the_latest_sales(
   today: Date,
 ) {
   require days_on(weekday, history).last() == some(last)
-  require not awaits_returns(last, today), last.stock.received() > 0
+  require last.portion.basis == :sales, not awaits_returns(last, today), last.stock.received() > 0
   claim recommended(start, history, weekday, today) > last.stock.sold()
 }

@@ -1,3 +1,5 @@
+import ./allotment { Basis }
+
 fn today() -> Date { Date { year: 2027, month: 3, day: 1 } }
 
 fn past(delivered: Int, returned: Int, transferred: Int = 0, days_ago: Int = 28) -> PastDay {
@@ -8,7 +10,12 @@ fn past(delivered: Int, returned: Int, transferred: Int = 0, days_ago: Int = 28)
       .after(:transfer(transferred))
       .after(:returns(returned)),
     is_declared_sold_out: false,
+    portion: Portion { basis: :sales, copies: 0 },
   }
+}
+
+fn PastDay.dispatched(self, copies: Int, basis: Basis = :sales) -> PastDay {
+  PastDay { ..self, portion: Portion { basis, copies } }
 }
 
 // The quantity for the first day's weekday.
@@ -56,4 +63,22 @@ test "a day on which every copy was passed on lowers nothing" {
 
 test "another weekday's sales change nothing" {
   expect from_twenty([past(20, 10), past(90, 1, days_ago: 27), past(15, 5, days_ago: 21)]) == 13
+}
+
+test "a delivery below the share can raise the quantity, but can't lower it" {
+  expect from_twenty([past(19, 9).dispatched(20)]) == 20
+  expect from_twenty([past(2, 12, transferred: 20).dispatched(20)]) == 20
+  expect from_twenty([past(30, 5).dispatched(40)]) == 26
+  expect from_twenty([past(30, 0).dispatched(40)]) == 36
+}
+
+test "a delivery of the whole share counts as any other, even if the print run cut it" {
+  expect from_twenty([past(20, 10).dispatched(20)]) == 15
+  expect from_twenty([past(2, 1).dispatched(2)]) == 11
+  expect from_twenty([past(20, 5, transferred: -5).dispatched(20)]) == 15
+}
+
+test "a day that was dispatched as shut or as an order is left out" {
+  day = each(past(100, 10), past(100, 0), past(10, 10))
+  expect from_twenty([day.dispatched(100, :order), day.dispatched(0, :shut)]) == 20
 }

@@ -1,9 +1,9 @@
 import keys { KeyChecks }
 import server/scenarios { day, move_clock }
 import ./scenes {
-  bases, boxing_day, order, plan, quantity, shut, week_after, with_three_shops, withdraw, count,
-  declare, deliver, new_shop, office, saturday, set_price, signed_in, sunday, supplied_shop,
-  test_keys, transfer, with_server,
+  bases, boxing_day, close_week, dispatch, order, plan, quantity, shut, week_after,
+  with_three_shops, withdraw, count, declare, deliver, new_shop, office, saturday, set_price,
+  signed_in, sunday, supplied_shop, test_keys, transfer, with_server,
 }
 
 with scenarios
@@ -112,5 +112,44 @@ test "a firm order takes the place of a shop's quantity on that day, even if it'
 
     _ = withdraw(c, boxing_day)
     expect plan(boxing_day) == [0, 10, 0] and bases(boxing_day) == ["order", "sales", "shut"]
+  })
+}
+
+test "a delivery is only short if a dispatch gave the shop more" {
+  is_dispatched = each(true, false)
+  with_three_shops((a, b, c) => {
+    expect dispatch(if is_dispatched { boxing_day } else { week_after }).status() == 200
+    record_day(a, boxing_day, 2, 1)
+    record_day(b, boxing_day, 10, 6)
+
+    expected = [if is_dispatched { 20 } else { 11 }, 7, 10]
+    expect [a, b, c].map(shop => quantity(shop, "saturday")) == expected
+    expect plan("2027-01-09") == expected
+  })
+}
+
+test "a day that was dispatched as an order or as shut changes no quantity, but is billed" {
+  with_three_shops((a, b, c) => {
+    _ = order(a, boxing_day, 100)
+    _ = shut(b, periods: [(boxing_day, boxing_day)])
+    expect dispatch(boxing_day).status() == 200
+    record_day(a, boxing_day, 100, 10)
+    record_day(b, boxing_day, 10, 10)
+    expect [a, b, c].map(shop => quantity(shop, "saturday")) == [20, 10, 10]
+
+    expect withdraw(a, boxing_day).status() == 204 and shut(b).status() == 200
+    expect [a, b, c].map(shop => quantity(shop, "saturday")) == [20, 10, 10]
+    expect plan(week_after) == [20, 10, 10]
+    expect close_week(a, "2026-12-21").json_at("total") == "72.00"
+  })
+}
+
+test "without a dispatch, an order or a shut day leaves nothing out" {
+  with_three_shops((a, b, _) => {
+    _ = order(a, boxing_day, 100)
+    _ = shut(b, ["saturday"])
+    record_day(a, boxing_day, 100, 10)
+    record_day(b, boxing_day, 10, 10)
+    expect [a, b].map(shop => quantity(shop, "saturday")) == [91, 5]
   })
 }
