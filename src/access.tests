@@ -5,7 +5,7 @@ import server/request_search
 import server/scenarios { Reply, TestClient, anonymous, wait }
 import server/two_worlds
 import ./scenes {
-  close_week, count, declare, deliver, dispatch, new_shop, office, order, saturday, set_price,
+  close_week, count, declare, deliver, dispatch, new_shop, office, order, saturday, set_price, shut,
   signed_in, sunday, supplied_shop, test_keys, transfer, with_server,
 }
 
@@ -168,13 +168,21 @@ test "nothing that a seller is sent depends on another shop's figures" {
 
     expect sam.post("/shops/{station}/bundles", `{"declared":{"2027-02-28":4}}`).status() == 201
     expect close_week(station, "2027-02-22").status() == 201
+
+    // There's enough for everyone, since a share of a short print run does depend on the others.
+    _ = set_price("2027-03-13", "0.80")
+    expect dispatch("2027-03-13").status() == 200
+    worlds.also_get(["/delivery-plans/2027-03-13", "/dispatches/2027-03-13"])
+    worlds.also_get(["/dispatches/2027-03-13/shortfalls"])
+
     for shop in [kiosk, station] {
-      for list in ["issues", "transfers", "bundles", "bills"] {
+      for list in ["issues", "transfers", "bundles", "bills", "orders"] {
         worlds.also_get(["/shops/{shop}/{list}?limit=1", "/shops/{shop}/{list}?limit=2"])
       }
 
       worlds.also_get(["/shops/{shop}/bills/2027-02-15", "/shops/{shop}/bills/2027-02-22"])
       worlds.also_get(["/shops/{shop}/bundles/1", "/shops/{shop}/recommendations"])
+      worlds.also_get(["/shops/{shop}/shut-days"])
     }
 
     worlds.also_get(["/delivery-plans/2027-03-06", "/delivery-plans/2027-03-07?limit=1"])
@@ -187,6 +195,8 @@ fn trade(shop: Int, neighbor: Int, issue: Str, copies: Int, week: Str) -> Reply 
   expect transfer(shop, neighbor, issue, copies / 10).status() == 201
   bundle = declare(shop, [(issue, copies / 2), (saturday, copies % 3)]).int_at("id")
   expect count(shop, bundle, [(issue, copies / 5)]).status() == 200
+  for date in ["2027-03-06", "2027-03-13"] { expect order(shop, date, copies).status() == 200 }
+  expect shut(shop, periods: [(week, none)]).status() == 200
   close_week(shop, week)
 }
 

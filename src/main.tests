@@ -5,8 +5,8 @@ import keys { KeyChecks }
 import time
 import server/scenarios { Reply, becomes_true, day, move_clock, wait }
 import ./scenes {
-  bill, close_week, count, declare, deliver, new_shop, office, set_price, sunday, supplied_shop,
-  test_keys, transfer, with_server,
+  dispatch, order, shut, withdraw, bill, close_week, count, declare, deliver, new_shop, office,
+  set_price, sunday, supplied_shop, test_keys, transfer, with_server,
 }
 
 with scenarios
@@ -50,6 +50,14 @@ type Action =
 
 type Actions = List<Action> where 8 <= it.size <= 24
 
+// A period's dates are those of issues, and so are an order's.
+type Planning =
+  | shut(shop: ShopId, on_sundays: Bool, from: IssueNumber?, to: IssueNumber?)
+  | order(ShopId, IssueNumber, Few?)
+  | dispatch(IssueNumber, PrintRun?)
+
+type PrintRun = Int where 0 <= it <= 14
+
 data Model {
   delivered: Map<(Int, Int), Int> = Map(),
   moved: Map<(Int, Int), Int> = Map(),
@@ -57,7 +65,14 @@ data Model {
   bills: List<ModelBill> = [],
   billed: Map<(Int, Int), Standing> = Map(),  // Where each stood at its shop's latest bill.
   today: Int = 0,
+  shut: Map<Int, ModelShutDays> = Map(),
+  orders: Map<(Int, Int), Int> = Map(),  // These and the shares are by shop and day number.
+  shares: Map<(Int, Int), ModelShare> = Map(),
+  gone_out: Set<Int> = Set(),
 }
+
+data ModelShutDays { on_sundays: Bool, from: Int?, to: Int? }
+data ModelShare { basis: Text, copies: Int }
 
 data ModelBundle { id: Int, shop: Int, declared: Mix, mix: Mix }
 data ModelBill { shop: Int, monday: Int, cents: Int, body: Text }
@@ -153,14 +168,17 @@ fn Model.quantity(self, shop: Int, day_number: Int) -> Int {
   var quantity = starting_copies[shop - 1]
   for issue in issues_before(day_number) {
     if (day_number - issue_days[issue]) % 7 != 0 { continue }
+    share = @shares.get((shop, issue_days[issue]))
+    if share is some(fixed) and fixed.basis != "sales" { continue }
     Standing { delivered, received, returned, sold, .. } = @standing(shop, issue)
+    is_short = share is some(fixed) and delivered < fixed.copies
     is_declared = @bundles.any(bundle => bundle.shop == shop and bundle.declared[issue] == 0)
     if returned == 0 {
       if is_declared or @today - issue_days[issue] >= 14 {
         while quantity * 5 < sold * 6 { quantity += 1 }
       }
     } else if received > 0 {
-      if delivered > 0 and quantity > sold { quantity -= (quantity - sold) / 2 }
+      if delivered > 0 and not is_short and quantity > sold { quantity -= (quantity - sold) / 2 }
       if quantity <= sold { quantity = sold + 1 }
     }
   }
@@ -176,10 +194,89 @@ fn Model.check_quantities(self, shop: Int) {
   }
 }
 
+fn Model.is_shut(self, shop: Int, day_number: Int) -> Bool {
+  days = @shut.get(shop) else return false
+  if days.on_sundays and day_number.floor_mod(7) == 6 { return true }
+  days.from is some(from) and from <= day_number and day_number <= (days.to else 1000)
+}
+
+fn Model.wanted(self, shop: Int, day_number: Int) -> ModelShare {
+  if @orders.get((shop, day_number)) is some(copies) {
+    return ModelShare { basis: "order", copies }
+  }
+
+  if @is_shut(shop, day_number) { return ModelShare { basis: "shut", copies: 0 } }
+  ModelShare { basis: "sales", copies: @quantity(shop, day_number) }
+}
+
 fn Model.check_plan(self, day_number: Int) {
   plan = office().get("/delivery-plans/{date_of(day_number)}")
   for shop in 1..=2 {
-    expect plan.int_at("items.{shop - 1}.copies") == @quantity(shop, day_number)
+    share = @shares.get((shop, day_number)) else @wanted(shop, day_number)
+    expect plan.int_at("items.{shop - 1}.copies") == share.copies
+    expect plan.text_at("items.{shop - 1}.basis") == share.basis
+  }
+}
+
+fn Model.check_shortfalls(self, issue: Int) {
+  reply = office().get("/dispatches/{dates[issue]}/shortfalls")
+  expect reply.status() == if @shares.has((1, issue_days[issue])) { 200 } else { 404 }
+  if reply.status() == 404 { return }
+
+  expect List.filled_by(reply.int_at("items.size"), at => reply.int_at("items.{at}.shop_id"))
+    == [1, 2].filter(shop => {
+      @standing(shop, issue).delivered < (@shares.get((shop, issue_days[issue]))?.copies else 0)
+    })
+}
+
+fn Model.dispatch(edit self, issue: Int, print_run: Int?) {
+  reply = dispatch(dates[issue], print_run)
+  var shares = [1, 2].map(shop => @wanted(shop, issue_days[issue]))
+  wanted = shares.sum(share => share.copies)
+  ordered = shares.filter(share => share.basis == "order").sum(share => share.copies)
+  printed = print_run else wanted
+  expect reply.status() == if @gone_out.has(issue) or ordered > printed { 409 } else { 200 }
+  if reply.status() == 409 { return }
+
+  if printed < wanted {
+    // Two fractions add up to one copy at most, and it's the first shop's if that has a half.
+    if shares[0].basis == "sales" {
+      (rest, asked) = (printed - ordered, wanted - ordered)
+      shares[0].copies = (2 * shares[0].copies * rest + asked) / (2 * asked)
+    }
+
+    shares[1].copies = printed - shares[0].copies
+  }
+
+  for shop in 1..=2 { @shares[(shop, issue_days[issue])] = shares[shop - 1] }
+  expect ["print_run", "wanted", "allotted", "spare"].map(field => reply.int_at(field))
+    == [printed, wanted, min(printed, wanted), max(printed - wanted, 0)]
+}
+
+fn Model.plan(edit self, planning: Planning) {
+  match planning {
+    :shut(shop, on_sundays, from, to) => {
+      var weekdays = List<Str>(), periods = List<(Str, Str?)>()
+      if on_sundays { weekdays.push("sunday") }
+      if from is some(first) { periods.push((dates[first], to.map(last => dates[last]))) }
+      is_backward = from is some(first) and to is some(last) and last < first
+      expect shut(shop, weekdays, periods).status() == if is_backward { 400 } else { 200 }
+      if is_backward { return }
+      @shut[shop] = ModelShutDays {
+        on_sundays,
+        from: from.map(issue => issue_days[issue]),
+        to: to.map(issue => issue_days[issue]),
+      }
+    }
+    :order(shop, issue, some(copies)) => {
+      expect order(shop, dates[issue], copies).status() == 200
+      @orders[(shop, issue_days[issue])] = copies
+    }
+    :order(shop, issue, none) => {
+      was_ordered = @orders.swap_remove((shop, issue_days[issue])) is not none
+      expect withdraw(shop, dates[issue]).status() == if was_ordered { 204 } else { 404 }
+    }
+    :dispatch(issue, print_run) => @dispatch(issue, print_run)
   }
 }
 
@@ -195,6 +292,7 @@ fn Model.act(edit self, action: Action) {
       is_possible = copies + (@moved.get((shop, issue)) else 0) >= 0
       expect deliver(shop, dates[issue], copies).status() == if is_possible { 204 } else { 409 }
       if is_possible { @delivered[(shop, issue)] = copies }
+      if is_possible and copies > 0 { _ = @gone_out.add(issue) }
     }
     :transfer(shop, issue, copies) => {
       status = if copies == 0 { 400 } else if copies > @received(shop, issue) { 409 } else { 201 }
@@ -233,15 +331,20 @@ fn Model.act(edit self, action: Action) {
   }
 }
 
+fn priced_model() -> Model {
+  expect starting_copies.map(copies => new_shop(starting_copies: copies)) == [1, 2]
+  for issue, date in dates {
+    _ = set_price(date, "{Dollars.units(prices_in_cents[issue])}")
+  }
+
+  Model {}
+}
+
 test "whatever is reported and when, bills and quantities follow the sales" (actions: Actions) {
   set_time_limit(5m)
   with_server(() => {
-    expect starting_copies.map(copies => new_shop(starting_copies: copies)) == [1, 2]
-    var model = Model {}
-    for issue in 0..dates.size {
-      _ = set_price(dates[issue], "{Dollars.units(prices_in_cents[issue])}")
-      model.act(:deliver(1, issue, 6))
-    }
+    var model = priced_model()
+    for issue in 0..dates.size { model.act(:deliver(1, issue, 6)) }
 
     for step, action in actions {
       model.act(action)
@@ -257,6 +360,45 @@ test "whatever is reported and when, bills and quantities follow the sales" (act
     for closed in model.bills {
       expect bill(closed.shop, date_of(closed.monday)).body == closed.body
     }
+  })
+}
+
+type Plannings = List<Planning> where it.size <= 3
+
+// An issue is planned, dispatched, delivered and returned, and then anything may happen.
+data Round {
+  plannings: Plannings,
+  print_run: PrintRun?,
+  delivered: [Few; 2],
+  returned: [Few; 2],
+  afterward: Action,
+}
+
+test "however issues are planned and dispatched, plans, quantities and bills follow" (
+  rounds: [Round; 5],
+) {
+  set_time_limit(5m)
+  with_server(() => {
+    var model = priced_model()
+    for issue, round in rounds {
+      for planning in round.plannings { model.plan(planning) }
+      model.check_plan(issue_days[issue])
+      model.dispatch(issue, round.print_run)
+
+      for shop in 1..=2 {
+        var mix: Mix = [none; 5]
+        mix[issue] = round.returned[shop - 1]
+        model.act(:deliver(shop, issue, round.delivered[shop - 1]))
+        model.act(:declare(shop, mix))
+      }
+
+      model.act(round.afterward)
+      for shop in 1..=2 { model.check_quantities(shop) }
+    }
+
+    model.pass_days(16)
+    for day_number in planned_days { model.check_plan(day_number) }
+    for issue in 0..dates.size { model.check_shortfalls(issue) }
   })
 }
 
