@@ -13,6 +13,7 @@ from decimal import Decimal
 TOKEN = "a token that only this test uses"
 PORTS = [int(os.environ["PORT"]), int(os.environ["PORT"]) + 1]
 MAX_COPIES = MAX_PRICE = 100_000
+MAX_PRINT_RUN = 10_000_000
 ISSUES = [str(date(2024, 1, 1) + timedelta(days)) for days in range(366)]
 
 
@@ -88,6 +89,41 @@ def check_a_year_of_missed_deliveries():
     assert [plan["items"][-1]["copies"] for plan in plans] == expected
 
 
+def listed(path):
+    items, after = [], ""
+    while after is not None:
+        page = call("GET", f"{path}?after={after}")
+        items, after = items + page["items"], page.get("next")
+    return items
+
+
+def check_largest_dispatch():
+    """The shops want more than the largest print run, and each has all the shut days it may."""
+    issue, shops = "2025-02-01", [new_shop() for _ in range(300)]
+    weekdays = "monday tuesday wednesday thursday friday sunday".split()
+    shut_days = {"weekdays": weekdays, "periods": [{"from": day, "to": day} for day in ISSUES[:50]]}
+    call("PUT", f"/issues/{issue}", {"price": MAX_PRICE})
+    for shop in shops:
+        assert call("PUT", f"/shops/{shop}/shut-days", shut_days) == shut_days
+    for shop in shops[:99]:
+        call("PUT", f"/shops/{shop}/orders/{issue}", {"copies": MAX_COPIES})
+
+    wanted = listed(f"/delivery-plans/{issue}")
+    total = sum(item["copies"] for item in wanted)
+    assert call("PUT", f"/dispatches/{issue}", {})["print_run"] == total > MAX_PRINT_RUN
+    assert listed(f"/delivery-plans/{issue}") == wanted
+
+    dispatch = call("PUT", f"/dispatches/{issue}", {"print_run": MAX_PRINT_RUN}, server=1)
+    assert (dispatch["wanted"], dispatch["allotted"]) == (total, MAX_PRINT_RUN)
+    shares = [item["copies"] for item in listed(f"/delivery-plans/{issue}")]
+    ordered, split = shares[-300:-201], shares[-201:]
+    assert sum(shares) == MAX_PRINT_RUN and ordered == [MAX_COPIES] * 99
+    assert split == sorted(split, reverse=True) and split[0] - split[-1] == 1
+
+    shortfalls = listed(f"/dispatches/{issue}/shortfalls")
+    assert [item["copies"] for item in shortfalls] == [share for share in shares if share > 0]
+
+
 servers = [
     subprocess.Popen(
         [os.environ["PROGRAM"]], env={**os.environ, "PORT": str(port), "ADMIN_TOKEN": TOKEN}
@@ -100,6 +136,7 @@ try:
     check_largest_bundle_and_bill()
     check_races()
     check_a_year_of_missed_deliveries()
+    check_largest_dispatch()
 finally:
     for process in servers:
         process.terminate()
