@@ -85,9 +85,7 @@ pub fn allot(wants: [Want], print_run: Count) -> List<Share> {
     Share { want, copies: want.firm() + want.flexible() * rest / asked + extra }
   })
 
-  proof permutation_sum(ranked, wants, want => cuttable(want))
   proof permutation_sum(ranked, wants, want => want.wanted)
-  prove left_over == rest - ranked.sum(want => rounded_down(want, rest, asked))
   proof ranked_split_is_right(ranked, shares, rest, asked, left_over)
   shares
 }
@@ -160,14 +158,12 @@ proof fn ranked_split_is_right(
   parts_add_up(ranked, rest, asked)
   prove ranked.sum(want => fraction(want, rest, asked)) == left_over * asked
   fractions_are_small(ranked, ranked.size, rest, asked)
-  prove 0 <= left_over <= ranked.size
   shares_add_up(ranked, shares, rest, asked, left_over)
 
   // If a shop with no fraction got a copy, those before it would have too little to make them all.
   prove every place in 0..ranked.size {
     if fraction(ranked[place], rest, asked) == 0 { place >= left_over }
   } by {
-    prove every want in ranked { fraction(want, rest, asked) >= 0 }
     fractions_are_small(ranked, place, rest, asked)
   }
 
