@@ -1,4 +1,3 @@
-import arrays
 import keys { KeyChecks }
 import tasks
 import server/scenarios { Reply, checkpoint }
@@ -11,9 +10,9 @@ with scenarios
 with Keys, KeyChecks = test_keys()
 
 // The print run, and the copies that are wanted, allotted and spare.
-fn totals(issue: Str) -> [Int; 4] {
+fn totals(issue: Str) -> List<Int> {
   reply = office().get("/dispatches/{issue}")
-  arrays.map(["print_run", "wanted", "allotted", "spare"], field => reply.int_at(field))
+  ["print_run", "wanted", "allotted", "spare"].map(field => reply.int_at(field))
 }
 
 test "each dispatch of an issue shares out its print run afresh" {
