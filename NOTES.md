@@ -1,21 +1,22 @@
 # Notes
 
 ## Open questions
-- **Should a share that the print run cut protect the quantity?** Only a delivery below the share is short. So a shop that wants 20, is allotted 2, gets both and returns 1 falls to 11.
-- **Should a shop that's shut for good still get bills?** It does, since late returns may still be credited. They're empty once nothing changes.
+- **Should a bundle that's been counted still be correctable?** It is, but the count stands (rule 5), so its returns and credits don't move. The declaration that the count contradicted is then gone, and only a `corrected_at` that's after `counted_at` shows that there was one.
 
 ## Rules that must always hold
 1. A shop is never credited for more copies of an issue than it ended up receiving.
 2. A copy is credited at the price that was charged for it.
 3. A closed bill never changes.
 4. A shop's bills add up to the copies that it sold: nothing is billed twice, and nothing that's reported late is lost.
-5. Where the depot's count contradicts a declaration, the count stands.
+5. Where the depot's count contradicts a declaration, the count stands, even if the declaration is corrected later.
 6. A day with a missed delivery never lowers a shop's recommended quantity, and nor does a sellout.
-7. A seller sees, declares and sets shut days for their own shop alone. They see their own share of a dispatch, although it depends on other shops, but never its totals.
+7. A seller sees, declares, corrects bundles and sets shut days for their own shop alone. They see their own share of a dispatch, although it depends on other shops, but never its totals.
 8. An account has at most one token that works.
 9. A dispatch's shares add up to exactly the lesser of the print run and all that's wanted. No shop's share is more than it wants, and every firm order is met.
 10. Once a copy of an issue has been delivered, its dispatch never changes.
 11. A short delivery never lowers a shop's quantity.
+12. After a correction, a shop's returns, credits and quantities are what they'd be if the bundle had been declared that way in the first place.
+13. A refused correction changes nothing, and sending the same one again changes no figure.
 
 ## Other rules
 
@@ -27,11 +28,16 @@
 - A count that finds none of an issue doesn't show a sellout, since the copies may still be at the shop. The quantity rises only once the issue is 14 days old, while a declaration of 0 raises it at once.
 - The limits on what a seller may send are those in README.md.
 - Bundles and transfers are numbered across all shops, so the gaps in a seller's own ids show how many others there were, though not whose or what they held.
+- A shop that got its whole share and had copies left has shown its demand, even if the print run cut that share. So one that wants 20, is allotted 2, gets both and returns 1 falls to 11.
+- A shop that's shut for good still gets bills. They're empty once nothing changes.
 
 ### Returns, transfers and bills
 - A return of more than was received is accepted, but the excess isn't credited unless a delivery or a transfer turns up to cover it.
 - A bundle that names an issue which doesn't exist, or is dated after today, is refused whole.
-- A bundle is credited as declared until it's counted. An issue that the count leaves out gets nothing, and the latest count stands. Only a count can correct a declaration.
+- A bundle is credited as declared until it's counted. An issue that the count leaves out gets nothing, and the latest count stands.
+- A correction replaces a bundle's whole declaration, and is refused for whatever a new bundle would be. An issue that it leaves out is no longer declared there, even as a sellout, and the bundle no longer counts toward that issue's limit.
+- Every correction that's accepted sets `corrected_at`, even one that changes no figure.
+- An issue that a correction takes out stays in the shop's list of issues, with figures of 0 if the shop never had it.
 - A shop can't pass on more than it received, so a delivery has to be recorded before a transfer from it. A wrong transfer is undone by one in the other direction.
 - A transfer moves the charge for its copies to the shop that gets them.
 - A bill has all that's still unbilled for issues up to its Sunday. A later change to those issues goes on the next bill, which may take back a charge or a credit.
