@@ -42,6 +42,7 @@ An account's role is `seller`, `driver`, `depot` or `office`. The office may use
 | `POST /shops/:shop/transfers` | driver | `{to_shop_id, issue, copies}` |
 | `GET /shops/:shop/transfers` | seller, driver | Both in and out |
 | `POST /shops/:shop/bundles` | seller, depot | `{declared: {date: copies}}`. 0 declares a sellout |
+| `PUT /shops/:shop/bundles/:id` | seller, depot | `{declared: {date: copies}}`, replacing the whole declaration, and sets `corrected_at`. A count still stands |
 | `PUT /shops/:shop/bundles/:id/count` | depot | `{counted: {date: copies}}` for the whole bundle |
 | `GET /shops/:shop/bundles`, `…/bundles/:id` | seller, depot | What was declared and counted |
 | `GET /shops/:shop/issues` | seller | Copies delivered, received, returned, credited and sold |
@@ -53,7 +54,7 @@ An account's role is `seller`, `driver`, `depot` or `office`. The office may use
 | `GET /dispatches/:issue` | driver, depot | `{issue, print_run, wanted, allotted, spare}` |
 | `GET /dispatches/:issue/shortfalls` | driver, depot | `{shop_id, name, copies, delivered}` for each shop that was delivered less than its share |
 
-Send an `Idempotency-Key` header with a bundle or a transfer, so that a retry within a day isn't recorded twice. A list gives up to 100 `items`, and a `next` to pass as `?after=`. A refusal has an `error`, and may have a `code`. A shop's number of copies or a price can be up to 100,000, and a bundle can mix up to 366 issues. A shop can declare an issue in up to 100 bundles, and after that only the depot's count can add to it. Each copy of the server lets a seller send 120 writes at once and then one every 5 seconds, and answers 429 beyond that.
+Send an `Idempotency-Key` header with a bundle or a transfer, so that a retry within a day isn't recorded twice. A list gives up to 100 `items`, and a `next` to pass as `?after=`. A refusal has an `error`, and may have a `code`. A shop's number of copies or a price can be up to 100,000, and a bundle can mix up to 366 issues. A shop can declare an issue in up to 100 bundles, each counting once however often it's corrected. After that, only the depot's count or a correction of one of those can add to it. Each copy of the server lets a seller send 120 writes at once and then one every 5 seconds, and answers 429 beyond that.
 
 ## What's proved, and what isn't
 

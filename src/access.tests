@@ -5,8 +5,8 @@ import server/request_search
 import server/scenarios { Reply, TestClient, anonymous, wait }
 import server/two_worlds
 import ./scenes {
-  close_week, count, declare, deliver, dispatch, new_shop, office, order, saturday, set_price, shut,
-  signed_in, sunday, supplied_shop, test_keys, transfer, with_server,
+  close_week, correct, count, declare, deliver, dispatch, new_shop, office, order, saturday,
+  set_price, shut, signed_in, sunday, supplied_shop, test_keys, transfer, with_server,
 }
 
 with scenarios
@@ -38,6 +38,7 @@ test "each role does its own work, and the office may do anyone's" {
     expect let_in(all, "POST", "/shops/1/bundles", declared) == "seller depot office"
     expect let_in(all, "GET", "/shops/1/bundles") == "seller depot office"
     expect let_in(all, "GET", "/shops/1/bundles/1") == "seller depot office"
+    expect let_in(all, "PUT", "/shops/1/bundles/1", declared) == "seller depot office"
     expect let_in(all, "PUT", "/shops/1/bundles/1/count", `{"counted":{}}`) == "depot office"
     expect let_in(all, "GET", "/shops/1/issues") == "seller office"
     expect let_in(all, "POST", "/shops/1/bills", `{"week":"2027-02-22"}`) == "office"
@@ -68,6 +69,7 @@ fn set_up_shop(name: Str) -> Customer {
   for role in ["driver", "depot", "office"] { _ = signed_in(role, role) }
   _ = transfer(shop, supplied_shop("{name}'s neighbor"), sunday, 1)
   declared = seller.post("/shops/{shop}/bundles", `{"declared":{"2027-02-27":3,"2027-02-28":2}}`)
+  _ = correct(shop, declared.int_at("id"), [(saturday, 4), (sunday, 2)], by: seller)
   _ = count(shop, declared.int_at("id"), [(saturday, 3), (sunday, 1)])
   _ = close_week(shop, "2027-02-22")
   days = `{"weekdays":["monday"],"periods":[{"from":"2027-03-02","to":"2027-03-03"}]}`
@@ -194,6 +196,7 @@ fn trade(shop: Int, neighbor: Int, issue: Str, copies: Int, week: Str) -> Reply 
   expect deliver(shop, issue, copies).status() == 204
   expect transfer(shop, neighbor, issue, copies / 10).status() == 201
   bundle = declare(shop, [(issue, copies / 2), (saturday, copies % 3)]).int_at("id")
+  expect correct(shop, bundle, [(issue, copies / 3), (saturday, copies % 3)]).status() == 200
   expect count(shop, bundle, [(issue, copies / 5)]).status() == 200
   for date in ["2027-03-06", "2027-03-13"] { expect order(shop, date, copies).status() == 200 }
   expect shut(shop, periods: [(week, none)]).status() == 200
@@ -231,6 +234,7 @@ test "whatever a seller writes, it counts toward a limit that holds up nobody el
   (method, path, body, status) = each(
     ("POST", "/shops/1/bundles", `{"declared":{"2027-02-28":1,"2027-03-02":1}}`, 400),
     ("POST", "/shops/1/bundles", `{}`, 400),
+    ("PUT", "/shops/1/bundles/1", `{"declared":{"2027-02-28":1}}`, 200),
     ("PUT", "/shops/1/shut-days", `{"weekdays":["sunday"]}`, 200),
     ("POST", "/shops/2/bundles", `{"declared":{"2027-02-28":1}}`, 404),
     ("PUT", "/shops/1/deliveries/2027-02-28", `{"copies":1}`, 403),

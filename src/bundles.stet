@@ -14,6 +14,7 @@ import ./values { Copies, Day, Paging }
 
 pub fn add_routes(edit router: http.Router<Text>) {
   router.change("POST /shops/:shop/bundles", declare_bundle)
+  router.change("PUT /shops/:shop/bundles/:id", correct_bundle)
   router.change("PUT /shops/:shop/bundles/:id/count", count_bundle)
   router.query("GET /shops/:shop/bundles", list_bundles)
   router.query("GET /shops/:shop/bundles/:id", show_bundle)
@@ -27,18 +28,29 @@ type Source = declared | counted
 Source is Row
 
 data Line is Row { bundle_id: Int, shop_id: Int, source: Source, issue: Day, copies: Copies }
-data Summary is Json, Row { id: Int, declared_at: Moment, counted_at: Moment? }
+
+data Summary is Json, Row {
+  id: Int,
+  declared_at: Moment,
+  corrected_at: Moment?,
+  counted_at: Moment?,
+}
 
 // The declaration is kept beside the count, so that the seller can see what was corrected.
 data Bundle is Json {
   id: Int,
   declared_at: Moment,
   declared: Contents,
+  corrected_at: Moment?,
   counted_at: Moment?,
   counted: Contents?,
 }
 
 data Declaration is Json { declared: Report }
+
+fn Declaration.must_name_an_issue(self) {
+  error.check(not @declared.is_empty(), "a bundle needs at least one issue")
+}
 
 fn declare_bundle(at: AtShop, edit tx: Tx, new: Declaration) -> Created<Bundle> {
   stocks = at.stocks_to_return(edit tx)
@@ -46,13 +58,30 @@ fn declare_bundle(at: AtShop, edit tx: Tx, new: Declaration) -> Created<Bundle> 
     insert into {at.bundles()} (shop_id, declared_at) values ({at.shop_id}, now()) returning id
     """))
 
-  error.check(not new.declared.is_empty(), "a bundle needs at least one issue")
+  new.must_name_an_issue()
   for issue, copies in new.declared {
     ledger.record(edit tx, stocks, at.shop_id, issue, :returns(copies))
   }
 
   add_lines(at, edit tx, id, :declared, new.declared)
   Created(show_bundle(at, edit tx, id))
+}
+
+// A correction replaces the whole declaration. If the bundle has been counted, the count stands.
+fn correct_bundle(at: AtShop, edit tx: Tx, id: Int, new: Declaration) -> Bundle {
+  stocks = at.stocks_to_return(edit tx)
+  before = show_bundle(at, edit tx, id)
+  new.must_name_an_issue()
+  for issue, copies in returns.redeclared(before.declared, before.counted, new.declared) {
+    ledger.record(edit tx, stocks, at.shop_id, issue, :returns(copies))
+  }
+
+  tx.must_change("update {at.bundles()} set corrected_at = now() where id = {id}")
+
+  // The old lines go first, so that the bundle counts once toward each issue's limit.
+  tx.execute("delete from {at.bundle_lines()} where bundle_id = {id} and source = 'declared'")
+  add_lines(at, edit tx, id, :declared, new.declared)
+  show_bundle(at, edit tx, id)
 }
 
 data Count is Json { counted: Report }
@@ -95,6 +124,7 @@ fn show_bundle(at: AtShop, edit tx: Tx, id: Int) -> Bundle {
     id,
     declared_at: summary.declared_at,
     declared: contents_from(lines, :declared),
+    corrected_at: summary.corrected_at,
     counted_at: summary.counted_at,
     counted: summary.counted_at.map(_ => contents_from(lines, :counted)),
   }

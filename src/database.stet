@@ -335,5 +335,6 @@ pub Migrations is db.Schema {
     db_rules.on_update("share_is_final", "share", "false"),
     db_rules.on_delete("share_is_kept", "share", old_is_undelivered),
     db.step("index_shares", "create index share_by_shop on share (shop_id, issue)"),
+    db.step("correct_bundles", "alter table bundle add column corrected_at timestamptz"),
   ]
 }

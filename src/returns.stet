@@ -1,4 +1,4 @@
-// Which copies a bundle is taken to hold, and what a count corrects.
+// Which copies a bundle is taken to hold, and what a count or a new declaration corrects.
 import ./values { Copies, Day }
 
 // How many copies of each issue.
@@ -17,5 +17,15 @@ pub fn corrections(believed: Contents, found: Contents) -> Map<Day, Int> {
   var changes = Map<Day, Int>()
   for issue, copies in believed { changes[issue] = -copies }
   for issue, copies in found { changes[issue] = copies - (believed.get(issue) else 0) }
+  changes
+}
+
+// Returns what to add to each issue's returns, when a bundle's declaration is replaced. It lists
+// every issue of the new one, even where a count stands, so that the ledger checks each one.
+pub fn redeclared(declared: Contents, counted: Contents?, corrected: Contents) -> Map<Day, Int> {
+  if counted is none { return corrections(declared, corrected) }
+
+  var changes = Map<Day, Int>()
+  for issue, _ in corrected { changes[issue] = 0 }
   changes
 }

@@ -74,6 +74,10 @@ pub fn declare(shop: Int, contents: [(Str, Int)]) -> Reply {
   office().post("/shops/{shop}/bundles", bundle_body("declared", contents))
 }
 
+pub fn correct(shop: Int, bundle: Int, contents: [(Str, Int)], by: TestClient = office()) -> Reply {
+  by.put("/shops/{shop}/bundles/{bundle}", bundle_body("declared", contents))
+}
+
 pub fn count(shop: Int, bundle: Int, contents: [(Str, Int)]) -> Reply {
   office().put("/shops/{shop}/bundles/{bundle}/count", bundle_body("counted", contents))
 }

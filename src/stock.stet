@@ -36,7 +36,7 @@ pub fn Stock.sold(self) -> Int {
 pub type Change =
   | delivery(Copies)  // All that the driver left, which replaces any earlier figure.
   | transfer(Int)     // Negative for copies that leave the shop.
-  | returns(Int)      // Negative when a count finds fewer than were reported before.
+  | returns(Int)      // Negative when a count or a correction has fewer than before.
 
 pub data NotEnoughCopies { short_by: Int }
 

@@ -1,0 +1,182 @@
+// Correcting a bundle's declaration.
+import keys { KeyChecks }
+import server/scenarios { Reply, day, move_clock, wait }
+import ./scenes {
+  bill, boxing_day, close_week, correct, count, declare, deliver, figures, new_shop, office,
+  quantity, set_price, signed_in, test_keys, with_server,
+}
+
+with scenarios
+with Keys, KeyChecks = test_keys()
+
+// The Sunday after Boxing Day.
+const day_after: Str = "2026-12-27"
+
+// Starts on 2027-01-04, with shops A and B. A has had 20 copies on each of those two days.
+fn with_two_shops(scene: fn(Int, Int)) {
+  with_server(() => {
+    move_clock(day * -56)
+    (a, b) = (new_shop("A"), new_shop("B"))
+    for (issue, price) in [(boxing_day, "0.80"), (day_after, "1.50")] {
+      expect set_price(issue, price).status() == 200 and deliver(a, issue, 20).status() == 204
+    }
+
+    scene(a, b)
+  })
+}
+
+fn shown(shop: Int, bundle: Int) -> Reply { office().get("/shops/{shop}/bundles/{bundle}") }
+
+fn weekend_quantities(shop: Int) -> (Int, Int) {
+  (quantity(shop, "saturday"), quantity(shop, "sunday"))
+}
+
+test "a correction moves the returns, the credit and the quantity, and repeating it doesn't" {
+  with_two_shops((a, _) => {
+    sent = declare(a, [(boxing_day, 16)])
+    (bundle, bundles) = (sent.int_at("id"), "/shops/{a}/bundles")
+    expect not sent.contains("corrected_at") and not office().get(bundles).contains("corrected_at")
+    expect quantity(a, "saturday") == 12
+
+    var latest = sent.text_at("declared_at")
+    for _ in 0..2 {
+      wait(2s)
+      corrected = correct(a, bundle, [(boxing_day, 6)])
+      expect corrected.status() == 200 and corrected.body == shown(a, bundle).body
+      expect corrected.int_at("id") == bundle
+      expect corrected.json_at("declared") == `{"2026-12-26":6}`
+      expect corrected.text_at("declared_at") == sent.text_at("declared_at")
+      expect corrected.text_at("corrected_at") > latest
+      latest = corrected.text_at("corrected_at")
+
+      expect figures(a, "returned") == [0, 6] and figures(a, "credited") == [0, 6]
+      expect figures(a, "sold") == [20, 14] and quantity(a, "saturday") == 17
+      listed = office().get(bundles)
+      expect listed.int_at("items.size") == 1 and listed.text_at("items.0.corrected_at") == latest
+    }
+  })
+}
+
+test "an issue that a correction leaves out is no longer declared" {
+  with_two_shops((a, _) => {
+    bundle = declare(a, [(boxing_day, 6)]).int_at("id")
+    expect correct(a, bundle, [(day_after, 6)]).json_at("declared") == `{"2026-12-27":6}`
+    expect figures(a, "returned") == [6, 0] and weekend_quantities(a) == (20, 17)
+    expect close_week(a, "2026-12-21").json_at("total") == "37.00"
+  })
+}
+
+test "a correction of what's been billed goes on the next bill" {
+  with_two_shops((a, _) => {
+    bundle = declare(a, [(boxing_day, 16)]).int_at("id")
+    closed = close_week(a, "2026-12-21")
+    expect closed.json_at("total") == "33.20"
+
+    expect correct(a, bundle, [(boxing_day, 6)]).status() == 200
+    expect bill(a, "2026-12-21").body == closed.body
+    expect close_week(a, "2026-12-28").json_at("lines")
+      == `[{"issue":"2026-12-26","price":0.80,"charged":0,"credited":-10,"amount":8.00}]`
+  })
+}
+
+test "a correction leaves other bundles alone, and earns no credit beyond what was received" {
+  with_two_shops((a, _) => {
+    bundle = declare(a, [(boxing_day, 6)]).int_at("id")
+    _ = declare(a, [(boxing_day, 3)])
+    expect correct(a, bundle, [(boxing_day, 2)]).status() == 200
+    expect figures(a, "returned") == [0, 5]
+
+    expect correct(a, bundle, [(boxing_day, 30)]).status() == 200
+    expect figures(a, "returned") == [0, 33] and figures(a, "credited") == [0, 20]
+    expect figures(a, "sold") == [20, 0]
+  })
+}
+
+test "a correction moves a sellout to the right day" {
+  with_two_shops((a, _) => {
+    bundle = declare(a, [(boxing_day, 0)]).int_at("id")
+    expect weekend_quantities(a) == (24, 20)
+    expect correct(a, bundle, [(day_after, 0)]).status() == 200
+    expect weekend_quantities(a) == (20, 24)
+  })
+}
+
+test "a correction is refused as a new bundle is, even after a count, and then changes nothing" {
+  is_counted = each(false, true)
+  with_two_shops((a, _) => {
+    bundle = declare(a, [(boxing_day, 6)]).int_at("id")
+    if is_counted { _ = count(a, bundle, [(boxing_day, 6)]) }
+    before = shown(a, bundle)
+    _ = set_price("2027-01-09", "0.80")
+
+    refusals: List<(List<(Str, Int)>, Int)> = [
+      ([], 400),
+      ([(boxing_day, 100_001)], 400),
+      ([("2027-01-09", 1)], 400),
+      ([(boxing_day, 2), ("2026-12-25", 1)], 404),
+    ]
+    for (contents, status) in refusals {
+      refused = correct(a, bundle, contents)
+      expect refused.status() == status and refused.body == declare(a, contents).body
+    }
+
+    expect correct(a, 999, [(boxing_day, 2)]).status() == 404
+    expect shown(a, bundle).body == before.body and not before.contains("corrected_at")
+    expect figures(a, "returned") == [0, 6]
+  })
+}
+
+test "a bundle is corrected by its own seller, the depot or the office" {
+  with_two_shops((a, b) => {
+    bundle = declare(a, [(boxing_day, 6)]).int_at("id")
+    for client in [signed_in("ann", "seller", a), signed_in("dee", "depot"), office()] {
+      expect correct(a, bundle, [(boxing_day, 5)], by: client).status() == 200
+    }
+
+    before = shown(a, bundle)
+    (driver, bob) = (signed_in("dan", "driver"), signed_in("bob", "seller", b))
+    expect correct(a, bundle, [(boxing_day, 9)], by: driver).status() == 403
+    for shop in [a, b] {
+      expect correct(shop, bundle, [(boxing_day, 9)], by: bob).status() == 404
+    }
+
+    expect correct(b, bundle, [(boxing_day, 9)]).status() == 404
+    expect shown(a, bundle).body == before.body
+    expect figures(a, "returned") == [0, 5] and figures(b, "returned").is_empty()
+  })
+}
+
+test "a bundle counts once toward an issue's limit, and only while it declares that issue" {
+  with_two_shops((a, _) => {
+    first = declare(a, [(boxing_day, 1)]).int_at("id")
+    for _ in 1..100 { expect declare(a, [(boxing_day, 1)]).status() == 201 }
+    last = declare(a, [(day_after, 1)]).int_at("id")
+
+    expect correct(a, first, [(boxing_day, 2)]).status() == 200
+    expect figures(a, "returned") == [1, 101]
+    expect correct(a, last, [(boxing_day, 1)]).status() == 409
+    expect figures(a, "returned") == [1, 101] and not shown(a, last).contains("corrected_at")
+
+    expect correct(a, first, [(day_after, 2)]).status() == 200
+    expect correct(a, last, [(boxing_day, 1)]).status() == 200
+    expect figures(a, "returned") == [2, 100]
+  })
+}
+
+test "a count stands when the declaration is corrected, before it or after" {
+  with_two_shops((a, _) => {
+    bundle = declare(a, [(boxing_day, 16)]).int_at("id")
+    _ = correct(a, bundle, [(boxing_day, 6)])
+    counted = count(a, bundle, [(boxing_day, 4)])
+    expect counted.contains("corrected_at") and figures(a, "returned") == [0, 4]
+
+    corrected = correct(a, bundle, [(boxing_day, 18), (day_after, 9)])
+    expect corrected.json_at("declared") == `{"2026-12-26":18,"2026-12-27":9}`
+    for field in ["counted", "counted_at"] {
+      expect corrected.json_at(field) == counted.json_at(field)
+    }
+
+    expect figures(a, "returned") == [0, 4] and weekend_quantities(a) == (18, 20)
+    expect count(a, bundle, [(day_after, 2)]).status() == 200 and figures(a, "returned") == [2, 0]
+  })
+}
