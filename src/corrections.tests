@@ -1,6 +1,8 @@
 // Correcting a bundle's declaration.
 import keys { KeyChecks }
+import tasks
 import server/scenarios { Reply, day, move_clock, wait }
+import server/test_db
 import ./scenes {
   bill, boxing_day, close_week, correct, count, declare, deliver, figures, new_shop, office,
   quantity, set_price, signed_in, test_keys, with_server,
@@ -178,5 +180,53 @@ test "a count stands when the declaration is corrected, before it or after" {
 
     expect figures(a, "returned") == [0, 4] and weekend_quantities(a) == (18, 20)
     expect count(a, bundle, [(day_after, 2)]).status() == 200 and figures(a, "returned") == [2, 0]
+  })
+}
+
+test "of corrections that arrive at once, one stands whole, unless a count is among them" {
+  has_count = each(false, true)
+  with_two_shops((a, _) => {
+    bundle = declare(a, [(boxing_day, 16)]).int_at("id")
+    statuses = tasks.map_index(5, turn => {
+      if has_count and turn == 2 { return count(a, bundle, [(boxing_day, 9)]).status() }
+      correct(a, bundle, [(boxing_day, turn), (day_after, turn + 1)]).status()
+    })
+
+    expect statuses.all(status => status == 200)
+    last = shown(a, bundle).int_at("declared.{boxing_day}")
+    expect shown(a, bundle).int_at("declared.{day_after}") == last + 1
+    expect figures(a, "returned") == if has_count { [0, 9] } else { [last + 1, last] }
+  })
+}
+
+test "corrections that arrive at once can't share an issue's last declaration" {
+  with_two_shops((a, _) => {
+    for _ in 0..99 { expect declare(a, [(boxing_day, 1)]).status() == 201 }
+    bundles = List.filled_by(3, _ => declare(a, [(day_after, 1)]).int_at("id"))
+    statuses = tasks.map_index(3, turn => correct(a, bundles[turn], [(boxing_day, 1)]).status())
+    expect statuses.sorted() == [200, 409, 409] and figures(a, "returned") == [2, 100]
+  })
+}
+
+test "a late retry of a correction, with its key, doesn't undo a newer one" {
+  with_two_shops((a, _) => {
+    bundle = declare(a, [(boxing_day, 16)]).int_at("id")
+    keyed = office().with_header("idempotency-key", "correction-1")
+    first = correct(a, bundle, [(boxing_day, 6)], by: keyed)
+    expect correct(a, bundle, [(boxing_day, 7)]).status() == 200
+    expect correct(a, bundle, [(boxing_day, 6)], by: keyed).body == first.body
+    expect figures(a, "returned") == [0, 7]
+  })
+}
+
+test "a bundle that's corrected again and again takes no more rows" {
+  with_two_shops((a, _) => {
+    bundle = declare(a, [(boxing_day, 16)]).int_at("id")
+    rows = test_db.read_rows().size
+    for turn in 0..101 {
+      expect correct(a, bundle, [(boxing_day, turn)]).status() == 200
+    }
+
+    expect test_db.read_rows().size == rows
   })
 }

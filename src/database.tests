@@ -5,8 +5,9 @@ import server/scenarios
 import server/test_db
 import ./main
 import ./scenes {
-  close_week, declare, deliver, boxing_day, dispatch, order, week_after, with_three_shops, new_shop,
-  saturday, set_price, sunday, supplied_shop, test_keys, transfer, with_server,
+  close_week, correct, declare, deliver, figures, office, boxing_day, dispatch, order, week_after,
+  with_three_shops, new_shop, saturday, set_price, sunday, supplied_shop, test_keys, transfer,
+  with_server,
 }
 
 with scenarios
@@ -134,6 +135,22 @@ const rows_before_dispatches: Sql = """
 test "an older database's issues are marked by whatever shows that they were delivered" {
   test_db.run(main.main, Migrations.steps[..26], inserts: [rows_before_dispatches], () => {
     expect delivered_issues() == ["2027-02-01", "2027-02-02", "2027-02-03"]
+  })
+}
+
+const rows_before_corrections: Sql = """
+  insert into shop (name, starting_copies, bill_closes_at) values ('A', 20, '2027-03-10');
+  insert into issue values ('2027-02-27', 0.80);
+  with stocked as (insert into stock values (1, '2027-02-27', 20, 0, 16)),
+    sent as (insert into bundle (shop_id, declared_at) values (1, '2027-02-28'))
+  insert into bundle_line values (1, 1, '2027-02-27', 16)
+  """
+
+test "an older database's bundle has no time of correction, and can be corrected" {
+  test_db.run(main.main, Migrations.steps[..41], inserts: [rows_before_corrections], () => {
+    before = office().get("/shops/1/bundles/1")
+    expect before.json_at("declared") == `{"2027-02-27":16}` and not before.contains("corrected_at")
+    expect correct(1, 1, [(saturday, 6)]).contains("corrected_at") and figures(1, "returned") == [6]
   })
 }
 

@@ -2,8 +2,8 @@ import keys { KeyChecks }
 import tasks
 import server/scenarios { Reply, checkpoint }
 import ./scenes {
-  close_week, count, deadlock, declare, deliver, figures, new_shop, set_price, saturday, sunday,
-  supplied_shop, test_keys, transfer, with_server,
+  close_week, correct, count, deadlock, declare, deliver, figures, new_shop, set_price, saturday,
+  sunday, supplied_shop, test_keys, transfer, with_server,
 }
 
 with scenarios
@@ -52,6 +52,7 @@ type Write =
   | deliver(ShopId, IssueNumber)
   | transfer(ShopId, Offset, IssueNumber)
   | declare(ShopId, Order)
+  | correct(ShopId, Order)
   | count(ShopId, Order)
   | close_week(ShopId)
   | confirm_price(IssueNumber)
@@ -64,6 +65,7 @@ fn Write.send(self) -> Reply {
     :deliver(shop, issue) => deliver(shop, dates[issue], 30)
     :transfer(shop, offset, issue) => transfer(shop, (shop - 1 + offset) % 3 + 1, dates[issue], 1)
     :declare(shop, order) => declare(shop, order.lines())
+    :correct(shop, order) => correct(shop, shop, order.lines())
     :count(shop, order) => count(shop, shop, order.lines())
     :close_week(shop) => close_week(shop, "2027-02-22")
     :confirm_price(issue) => set_price(dates[issue], "0.80")

@@ -5,8 +5,8 @@ import keys { KeyChecks }
 import time
 import server/scenarios { Reply, becomes_true, day, move_clock, wait }
 import ./scenes {
-  dispatch, order, shut, withdraw, bill, close_week, count, declare, deliver, new_shop, office,
-  set_price, sunday, supplied_shop, test_keys, transfer, with_server,
+  dispatch, order, shut, withdraw, bill, close_week, correct, count, declare, deliver, new_shop,
+  office, set_price, sunday, supplied_shop, test_keys, transfer, with_server,
 }
 
 with scenarios
@@ -44,6 +44,7 @@ type Action =
   | deliver(ShopId, IssueNumber, Few)
   | transfer(ShopId, IssueNumber, Few)
   | declare(ShopId, Mix)
+  | correct(bundle: Few, declared: Mix)
   | count(bundle: Few, found: Mix)
   | close_week(shop: ShopId, since_last: Weeks)
   | pass_days(Few)
@@ -74,7 +75,8 @@ data Model {
 data ModelShutDays { on_sundays: Bool, from: Int?, to: Int? }
 data ModelShare { basis: Text, copies: Int }
 
-data ModelBundle { id: Int, shop: Int, declared: Mix, mix: Mix }
+// A correction leaves no trace here, so the figures are as if it had been the first declaration.
+data ModelBundle { id: Int, shop: Int, declared: Mix, counted: Mix? = none }
 data ModelBill { shop: Int, monday: Int, cents: Int, body: Text }
 
 // A bill's line and a shop's standing on an issue, as the API shows them.
@@ -94,9 +96,11 @@ fn Model.received(self, shop: Int, issue: Int) -> Int {
   (@delivered.get((shop, issue)) else 0) + (@moved.get((shop, issue)) else 0)
 }
 
+fn ModelBundle.copies(self, issue: Int) -> Int { (@counted else @declared)[issue] else 0 }
+
 fn Model.standing(self, shop: Int, issue: Int) -> Standing {
   own = @bundles.filter(bundle => bundle.shop == shop)
-  (received, returned) = (@received(shop, issue), own.sum(bundle => Int(bundle.mix[issue] else 0)))
+  (received, returned) = (@received(shop, issue), own.sum(bundle => bundle.copies(issue)))
   Standing {
     issue: dates[issue],
     price: Dollars.units(prices_in_cents[issue]),
@@ -307,8 +311,19 @@ fn Model.act(edit self, action: Action) {
       reply = declare(shop, lines_of(mix))
       expect reply.status() == if lines_of(mix).is_empty() { 400 } else { 201 }
       if reply.status() == 201 {
-        @bundles.push(ModelBundle { id: reply.int_at("id"), shop, declared: mix, mix })
+        @bundles.push(ModelBundle { id: reply.int_at("id"), shop, declared: mix })
       }
+    }
+    :correct(number, sent) => if not @bundles.is_empty() {
+      (index, mix) = (number % @bundles.size, @without_future(sent))
+      edit bundle = @bundles[index]
+      if mix != sent {
+        expect correct(bundle.shop, bundle.id, lines_of(sent)).status() == 400
+      }
+
+      reply = correct(bundle.shop, bundle.id, lines_of(mix))
+      expect reply.status() == if lines_of(mix).is_empty() { 400 } else { 200 }
+      if reply.status() == 200 { bundle.declared = mix }
     }
     :count(number, sent) => if not @bundles.is_empty() {
       (index, found) = (number % @bundles.size, @without_future(sent))
@@ -318,7 +333,7 @@ fn Model.act(edit self, action: Action) {
       }
 
       expect count(bundle.shop, bundle.id, lines_of(found)).status() == 200
-      bundle.mix = found
+      bundle.counted = found
     }
     :close_week(shop, weeks) => {
       monday = (@bills.last_where(closed => closed.shop == shop)?.monday else -14) + 7 * weeks
