@@ -89,6 +89,24 @@ def check_a_year_of_missed_deliveries():
     assert [plan["items"][-1]["copies"] for plan in plans] == expected
 
 
+def check_largest_correction():
+    """A full bundle is swapped for one with no issue in common, before a count and after it."""
+    shop = f"/shops/{new_shop()}"
+    earlier = [str(date(2023, 12, 31) - timedelta(days)) for days in range(366)]
+    for issue in earlier:
+        call("PUT", f"/issues/{issue}", {"price": MAX_PRICE})
+    old, new = dict.fromkeys(earlier, MAX_COPIES), dict.fromkeys(ISSUES, MAX_COPIES)
+    path = f"{shop}/bundles/{call('POST', f'{shop}/bundles', {'declared': old})['id']}"
+
+    def returned():
+        items = listed(f"{shop}/issues")
+        return {item["issue"]: item["returned"] for item in items if item["returned"] > 0}
+
+    assert call("PUT", path, {"declared": new}, server=1)["declared"] == new == returned()
+    call("PUT", f"{path}/count", {"counted": new})
+    assert call("PUT", path, {"declared": old})["declared"] == old and returned() == new
+
+
 def listed(path):
     items, after = [], ""
     while after is not None:
@@ -136,6 +154,7 @@ try:
     check_largest_bundle_and_bill()
     check_races()
     check_a_year_of_missed_deliveries()
+    check_largest_correction()
     check_largest_dispatch()
 finally:
     for process in servers:
