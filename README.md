@@ -1,6 +1,6 @@
 # Unsold Newspaper Credits
 
-A newspaper's circulation service, as an HTTP API on Postgres. Drivers record deliveries and transfers, sellers declare bundles of unsold copies, and the depot counts some of them. The service credits returns by issue, closes each shop's weekly bill, and recommends its deliveries by weekday. The office dispatches each issue, which shares out its print run by those quantities, shut days and firm orders. NOTES.md has the rules and the open questions.
+A newspaper's circulation service, as an HTTP API on Postgres. Drivers record deliveries and transfers, sellers declare bundles of unsold copies and can correct them, and the depot counts some of them. The service credits returns by issue, closes each shop's weekly bill, and recommends its deliveries by weekday. The office dispatches each issue, which shares out its print run by those quantities, shut days and firm orders. NOTES.md has the rules and the open questions.
 
 ## Running it
 
@@ -54,7 +54,7 @@ An account's role is `seller`, `driver`, `depot` or `office`. The office may use
 | `GET /dispatches/:issue` | driver, depot | `{issue, print_run, wanted, allotted, spare}` |
 | `GET /dispatches/:issue/shortfalls` | driver, depot | `{shop_id, name, copies, delivered}` for each shop that was delivered less than its share |
 
-Send an `Idempotency-Key` header with a bundle or a transfer, so that a retry within a day isn't recorded twice. A list gives up to 100 `items`, and a `next` to pass as `?after=`. A refusal has an `error`, and may have a `code`. A shop's number of copies or a price can be up to 100,000, and a bundle can mix up to 366 issues. A shop can declare an issue in up to 100 bundles, each counting once however often it's corrected. After that, only the depot's count or a correction of one of those can add to it. Each copy of the server lets a seller send 120 writes at once and then one every 5 seconds, and answers 429 beyond that.
+Send an `Idempotency-Key` header with a bundle or a transfer, so that a retry within a day isn't recorded twice, and with a correction, so that a late retry can't undo a newer one. A list gives up to 100 `items`, and a `next` to pass as `?after=`. A refusal has an `error`, and may have a `code`. A shop's number of copies or a price can be up to 100,000, and a bundle can mix up to 366 issues. A shop can declare an issue in up to 100 bundles, each counting once however often it's corrected. After that, only the depot's count or a correction of one of those can add to it. Each copy of the server lets a seller send 120 writes at once and then one every 5 seconds, and answers 429 beyond that.
 
 ## What's proved, and what isn't
 
@@ -62,6 +62,7 @@ Send an `Idempotency-Key` header with a bundle or a transfer, so that a retry wi
 - A shop's credit for an issue is the lesser of what it sent back and what it received after transfers. It can't pass on more than it had.
 - An issue's line on a bill brings what the shop has been billed to exactly the price of the copies that it sold, and never leaves more credited than charged.
 - A count's corrections leave each issue in the bundle at what was counted.
+- Correcting a declaration changes each issue's returns to what they'd be had the bundle been declared that way at first. It changes none if the bundle has been counted, or already declares the same.
 - A missed delivery, a delivery below the shop's share or a sellout, anywhere in a shop's history, leaves every weekday's quantity at least as high as it would be without that day. A day that was dispatched as `shut` or `order` leaves it exactly the same.
 - A weekday's quantity follows the rule in NOTES.md, from that weekday's days alone. If the shop had copies on the latest of them, its sales are known and it isn't left out, the quantity is more than it sold.
 - A shop wants its firm order, else nothing on a weekday or in a period when it's shut, else its quantity.
@@ -79,10 +80,11 @@ The proofs stop at those functions. They don't cover the SQL that feeds them and
 - A shop's totals agree with its transfers and bundles, and with its bills for each issue that has nothing left to bill.
 - A dispatch's shares add up to the lesser of its print run and what was wanted. None is more than was wanted, and one that's marked `order` is met in full.
 - Once a copy of an issue has been recorded as delivered, its dispatch and shares can't be added to, changed or removed.
-- No new bundle declares an issue that's in 100 of its shop's declarations already, and the admin has no stored token.
+- No new bundle or correction declares an issue that 100 of its shop's other bundles declare, and the admin has no stored token.
 
 **Only tested:**
 - Reading the right rows and saving the answers, which week an issue is billed in, and the closing job. Random sequences of requests and passing days are run against a plain model, which checks each bill's lines, each issue's figures, the weekday quantities, the delivery plans, and each dispatch's totals and shortfalls.
+- That credits and quantities follow a correction, which the model checks too, and that a refused correction changes nothing.
 - Who may do what, and that nothing a seller is sent depends on another shop's figures, apart from their share of a short print run.
 - Races, retries and crashes, that writes which arrive at once don't deadlock, and that generated requests get no 500.
 - That the issues which were delivered before there were dispatches are found on upgrading.

@@ -116,7 +116,7 @@ test "an issue can be declared in a hundred of a shop's bundles, and no more" {
 
 type Few = Int where 0 <= it <= 3
 
-// A seller's only write is a bundle. This counts the rows of every table, including any for keys.
+// A seller's other writes replace rows. This counts every table's rows, including any for keys.
 test "whatever a seller keeps sending, the database stops growing" (
   of_saturday: Few,
   of_sunday: Few?,
