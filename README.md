@@ -58,20 +58,22 @@ Send an `Idempotency-Key` header with a bundle or a transfer, so that a retry wi
 
 ## What's proved, and what isn't
 
-**Proved,** of the calculations, whenever they return:
+**Proved,** of the calculations:
 - A shop's credit for an issue is the lesser of what it sent back and what it received after transfers. It can't pass on more than it had.
-- An issue's line on a bill brings what the shop has been billed to exactly the price of the copies that it sold, and never leaves more credited than charged.
-- A count's corrections leave each issue in the bundle at what was counted.
-- Correcting a declaration changes each issue's returns to what they'd be had the bundle been declared that way at first. It changes none if the bundle has been counted, or already declares the same.
-- A missed delivery, a delivery below the shop's share or a sellout, anywhere in a shop's history, leaves every weekday's quantity at least as high as it would be without that day. A day that was dispatched as `shut` or `order` leaves it exactly the same.
-- A weekday's quantity follows the rule in NOTES.md, from that weekday's days alone. If the shop had copies on the latest of them, its sales are known and it isn't left out, the quantity is more than it sold.
-- A shop wants its firm order, else nothing on a weekday or in a period when it's shut, else its quantity.
+- With its earlier bills, an issue's line on a bill charges a shop for exactly the copies that it sold. It's never left credited for more copies than it was charged for.
+- Once a bundle is counted, it adds just what was counted to each issue's returns.
+- After a declaration is corrected, the returns are what they'd be had the bundle been declared that way at first. They don't change if the bundle has been counted, or already declares the same.
+- A weekday's quantity follows the rule in NOTES.md, from that weekday's issues alone.
+- The quantity is more than the shop sold of that weekday's latest issue, if it had any copies. That leaves out an issue whose returns are still awaited, or that was dispatched as `shut` or `order`.
+- A missed delivery, a sellout or a delivery below the shop's share never leaves a quantity lower than it would be without that day. Only a dispatch gives a share, so without one a small delivery can lower the quantity.
+- A day that was dispatched as `shut` or `order` changes no quantity.
+- A shop wants its firm order if it has one. Otherwise it wants nothing on a day when it's shut, and its quantity on any other.
 - A print run is refused exactly when the firm orders exceed it. Otherwise each shop gets one share, and they add up to the lesser of the print run and all that's wanted. No share is more than its shop wants, and every firm order is met.
-- If the print run is short, each shop without an order gets its proportion of the rest, rounded down, or one more. No shop is passed over for that copy in favor of a smaller fraction, or of an equal one with a higher id.
+- If the print run is short, the shops without an order split what the orders leave, in proportion to what they want, rounded down. The copies left over go one each to the largest fractions, and on a tie to the lower shop id.
 - A week may close exactly when its Sunday is over and it's later than the last one closed.
-- The times at which weeks close by themselves are the start of each following Wednesday, from the week in which the shop was added, with none skipped. A week that's due is never refused as unfinished.
+- Every week, from the one in which a shop was added, is due to close at the start of the following Wednesday. It's never refused then as unfinished.
 
-The proofs stop at those functions. They don't cover the SQL that feeds them and saves their answers, or that a route or the closing job calls them.
+Each proof says that a calculation's answer is right for the figures that it's given. Finding those figures isn't proved, such as what earlier bills said, which days were declared sold out, and the order of a shop's issues. Nor is saving the answer, or that a route or the closing job uses the calculation.
 
 **Checked by the database** at each commit:
 - A closed bill never changes, and adds up. Each line is at its issue's price, which can't change once it's charged.
