@@ -1,40 +1,13 @@
 #!/usr/bin/env python3
 """Runs two copies of the built server on one database, with the largest requests and with races."""
-import json
-import os
-import subprocess
-import time
-import urllib.error
-import urllib.request
 from concurrent.futures import ThreadPoolExecutor
 from datetime import date, timedelta
-from decimal import Decimal
 
-TOKEN = "a token that only this test uses"
-PORTS = [int(os.environ["PORT"]), int(os.environ["PORT"]) + 1]
+from server import call, listed, running
+
 MAX_COPIES = MAX_PRICE = 100_000
 MAX_PRINT_RUN = 10_000_000
 ISSUES = [str(date(2024, 1, 1) + timedelta(days)) for days in range(366)]
-
-
-def call(method, path, body=None, server=0):
-    request = urllib.request.Request(
-        f"http://127.0.0.1:{PORTS[server]}{path}",
-        method=method,
-        data=None if body is None else json.dumps(body).encode(),
-        headers={"authorization": f"Bearer {TOKEN}", "content-type": "application/json"},
-    )
-    with urllib.request.urlopen(request, timeout=60) as reply:
-        return json.loads(reply.read() or "null", parse_float=Decimal)
-
-
-def wait_until_up(server):
-    for _ in range(300):
-        try:
-            return call("GET", "/shops", server=server)
-        except urllib.error.URLError:
-            time.sleep(0.1)
-    raise SystemExit("the server didn't start")
 
 
 def new_shop(copies=MAX_COPIES):
@@ -107,14 +80,6 @@ def check_largest_correction():
     assert call("PUT", path, {"declared": old})["declared"] == old and returned() == new
 
 
-def listed(path):
-    items, after = [], ""
-    while after is not None:
-        page = call("GET", f"{path}?after={after}")
-        items, after = items + page["items"], page.get("next")
-    return items
-
-
 def check_largest_dispatch():
     """The shops want more than the largest print run, and each has all the shut days it may."""
     issue, shops = "2025-02-01", [new_shop() for _ in range(300)]
@@ -142,21 +107,9 @@ def check_largest_dispatch():
     assert [item["copies"] for item in shortfalls] == [share for share in shares if share > 0]
 
 
-servers = [
-    subprocess.Popen(
-        [os.environ["PROGRAM"]], env={**os.environ, "PORT": str(port), "ADMIN_TOKEN": TOKEN}
-    )
-    for port in PORTS
-]
-try:
-    wait_until_up(0)
-    wait_until_up(1)
+with running():
     check_largest_bundle_and_bill()
     check_races()
     check_a_year_of_missed_deliveries()
     check_largest_correction()
     check_largest_dispatch()
-finally:
-    for process in servers:
-        process.terminate()
-        process.wait()
