@@ -1,0 +1,8 @@
+#!/bin/sh
+# Runs test/large_paper.py with every day's history, at the sizes in README.md. It takes about 15
+# minutes and 10 GB of disk. Run it from the project's top.
+set -e
+for shops in 2000 13000; do
+  SHOPS=$shops WEEKDAYS=7 stet test --scripts --only large_paper -v \
+    --script-env SHOPS,WEEKDAYS --script-limit 3600
+done
