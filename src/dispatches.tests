@@ -1,9 +1,14 @@
 import keys { KeyChecks }
 import tasks
+import time
 import server/scenarios { Reply, checkpoint }
+import server/test_db
+import ./database
+import ./main
 import ./scenes {
-  bases, boxing_day, deadlock, transfer, count, declare, deliver, dispatch, new_shop, office, order,
-  plan, set_price, shut, signed_in, test_keys, week_after, with_server, with_three_shops, withdraw,
+  close_week, correct, on_january_8, tomorrow, bases, boxing_day, deadlock, transfer, count,
+  declare, deliver, dispatch, new_shop, office, order, plan, set_price, shut, signed_in, test_keys,
+  week_after, with_server, with_three_shops, withdraw,
 }
 
 with scenarios
@@ -75,6 +80,24 @@ test "a plan stays as it was dispatched, and the first delivered copy makes that
     expect plan(week_after) == [15, 0, 10, 5] and totals(week_after) == [30, 30, 30, 0]
     expect dispatch(boxing_day).status() == 409
     expect office().get("/dispatches/{boxing_day}").status() == 404
+  })
+}
+
+test "a dispatch goes by all that's been recorded, however old the issue" {
+  first: Str = "2025-01-11"
+  on_january_8([first, tomorrow], (a, _) => {
+    _ = deliver(a, first, 20)
+    bundle = declare(a, [(first, 16)]).int_at("id")
+    for weeks in 1..=103 {
+      issue = "{time.Date.parse(first)?.plus_days(7 * weeks) else panic("it's a date")}"
+      expect set_price(issue, "0.80").status() == 200 and deliver(a, issue, 0).status() == 204
+    }
+
+    expect dispatch(tomorrow).status() == 200 and plan(tomorrow) == [12, 20]
+    _ = correct(a, bundle, [(first, 6)])
+    expect dispatch(tomorrow).status() == 200 and plan(tomorrow) == [17, 20]
+    _ = count(a, bundle, [(first, 10)])
+    expect dispatch(tomorrow).status() == 200 and plan(tomorrow) == [15, 20]
   })
 }
 
@@ -206,5 +229,53 @@ test "whichever writes race a dispatch, none deadlocks, and only a delivery stop
       expect reply.text_at("code") == "already_delivered"
         and writes.any(write => write is :deliver(_))
     }
+  })
+}
+
+// Other work, on what a dispatch of tomorrow's issue reads or beside what it writes.
+type Work =
+  | dispatch_day_after
+  | correct_delivery(ShopId)
+  | declare(ShopId)
+  | transfer(ShopId)
+  | order(ShopId)
+  | close_week(ShopId)
+
+type Workload = List<Work> where 8 <= it.size <= 12
+
+fn Work.send(self) -> Reply {
+  match self {
+    :dispatch_day_after => dispatch("2027-01-10")
+    :correct_delivery(shop) => deliver(shop, week_after, 30)
+    :declare(shop) => declare(shop, [(week_after, 1), ("2027-01-03", 1)])
+    :transfer(shop) => transfer(shop, shop % 3 + 1, week_after, 1)
+    :order(shop) => order(shop, tomorrow, 5)
+    :close_week(shop) => close_week(shop, "2026-12-28")
+  }
+}
+
+// A sequence isn't rolled back, so this counts every try at saving a dispatch.
+const count_tries: Sql = """
+  create sequence tries;
+  create function count_try() returns trigger language plpgsql as $$
+    begin perform nextval('tries'); return null; end $$;
+  create trigger count_try before insert on dispatch execute function count_try()
+  """
+
+// A large paper's dispatch takes seconds. If other work could make it start again, it might never
+// finish, although these small ones would.
+test "whatever else is being written, a dispatch is done at its first try" (workload: Workload) {
+  set_time_limit(5m)
+  test_db.run(main.main, database.Migrations.steps, inserts: [count_tries], () => {
+    for issue in [week_after, "2027-01-03", tomorrow, "2027-01-10"] { _ = set_price(issue, "0.80") }
+    for _ in 0..3 { expect deliver(new_shop(), week_after, 20).status() == 204 }
+
+    (status, _) = tasks.all(
+      () => dispatch(tomorrow).status(),
+      () => tasks.map_index(workload.size, index => workload[index].send().status()),
+    )
+
+    dispatches = 1 + workload.count(work => work == :dispatch_day_after)
+    expect status == 200 and test_db.rows("select last_value from tries")[0][0] == "{dispatches}"
   })
 }

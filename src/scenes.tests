@@ -3,7 +3,7 @@
 import json
 import keys { FakeKeys }
 import server/db { Schema }
-import server/scenarios { Reply, TestClient, as_user }
+import server/scenarios { Reply, TestClient, as_user, day, move_clock }
 import server/test_db
 import ./database
 import ./main
@@ -116,6 +116,17 @@ pub fn with_three_shops(scene: fn(Int, Int, Int)) {
     scene(new_shop("A", 20), new_shop("B", 10), new_shop("C", 10))
   })
 }
+
+// Starts at noon on Friday 2027-01-08, with shops A and B, and these issues.
+pub fn on_january_8(issues: [Str], scene: fn(Int, Int)) {
+  with_server(() => {
+    move_clock(day * -52 + 3h)
+    for issue in issues { expect set_price(issue, "0.80").status() == 200 }
+    scene(new_shop("A"), new_shop("B"))
+  })
+}
+
+pub const tomorrow: Str = "2027-01-09"
 
 // Each shop's copies in a day's plan.
 pub fn plan(date: Str) -> List<Int> {
