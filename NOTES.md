@@ -17,6 +17,7 @@
 11. A short delivery never lowers a shop's quantity.
 12. After a correction, a shop's returns, credits and quantities are what they'd be if the bundle had been declared that way in the first place.
 13. A refused correction changes nothing, and sending the same one again changes no figure.
+14. A dispatch's shares go by all that was recorded before it was asked for, however old the issue.
 
 ## Other rules
 
@@ -57,6 +58,7 @@
 - Until it's dispatched, a day's plan has what each shop wants. That goes by the earlier issues of its weekday, as they're now known, and never by that day's own sales.
 - Once it's dispatched, the plan has the fixed shares and bases, whatever changes later. A shop that was added since has 0, with basis `sales`.
 - If the print run is short, firm orders are met in full, and the `sales` shops split the rest in proportion to what they want, rounded down. The copies left over go one each to the largest fractions, and on a tie to the lower shop id. A print run below the firm orders is refused.
+- What's recorded while a dispatch is running may or may not count toward it. The issue's first delivery, or another dispatch of it, waits for it to finish.
 - A print run that's null or left out is all that's wanted, even if that's over 10,000,000.
 - An issue can be dispatched afresh until a copy of it is recorded as delivered, and never after that, even if the delivery is corrected to 0. A delivery of 0 doesn't stop it. Nor does one that was corrected to 0 before there were dispatches, unless it had been billed or passed on, since nothing else recorded it.
 - Drivers may record any delivery, whatever the share, and bills go by what was recorded.

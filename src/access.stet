@@ -156,8 +156,10 @@ pub fn AtShop.stocks(self) -> sql.Rows<Stocks> {
   Stocks.rows().where("shop_id = {@shop_id}").read_only()
 }
 
-// All stock that's written comes from here, before the transaction's first write. The shops are
-// locked in order of id, so their rows can then be written in any order without a deadlock.
+// All stock that's written comes from here, before the transaction reads or writes any of the
+// shops' stock, bundles or bills. Only this lock keeps those from changing until it commits. The
+// shops are locked in order of id, so their rows can then be written in any order without a
+// deadlock.
 fn lock_stocks(edit tx: Tx, shop_ids: [Int]) -> sql.Writable<Stocks, sql.Everyone> {
   _ = tx.all<Int>(
     "select id from {Shops.rows()} where id = any({shop_ids}) order by id for no key update"
@@ -287,7 +289,7 @@ pub ShopDay is Row
 fn sales_of(seen: sql.Rows<Shops>) -> sql.Rows<ShopDay> {
   """
     select stock.shop_id, stock.issue, delivered, transferred, returned, {portion_columns},
-      exists (
+      returned = 0 and exists (
         select 1 from {BundleLines.rows()}
         where bundle_line.shop_id = stock.shop_id and bundle_line.issue = stock.issue
           and bundle_line.source = 'declared' and bundle_line.copies = 0) as is_declared_sold_out

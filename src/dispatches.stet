@@ -11,7 +11,11 @@ import ./recommendations
 import ./values { Day, Paging }
 
 pub fn add_routes(edit router: http.Router<Text>) {
-  router.change("PUT /dispatches/:issue", dispatch_issue)
+  // A dispatch reads every shop's history, so it takes longer as the paper grows and ages.
+  router.with(http.Options { time_limit: 10m, cpu: 5s }, slow => {
+    slow.change("PUT /dispatches/:issue", dispatch_issue)
+  })
+
   router.query("GET /dispatches/:issue", show_dispatch)
   router.query("GET /dispatches/:issue/shortfalls", list_shortfalls)
 }
@@ -27,7 +31,7 @@ fn dispatch_issue(office: Staff<Text>, edit tx: Tx, issue: Day, new: NewDispatch
 
   caller = http.caller_of_staff(office)
   shops = tx.all<PlannedShop>("select * from {access.planned_shops(caller, issue)}")
-  wants = shops.map(shop => recommendations.want_of(caller, edit tx, shop, issue))
+  wants = recommendations.wants_of(caller, edit tx, shops, issue)
   wanted = wants.sum(want => want.wanted)
   print_run = new.print_run else wanted
   shares = allotment.allot(wants, print_run) catch e {
@@ -50,7 +54,7 @@ fn dispatch_issue(office: Staff<Text>, edit tx: Tx, issue: Day, new: NewDispatch
 }
 
 // An issue's first delivery marks its row, so with this lock it either waits for the dispatch or
-// stops it. Serializable alone would let a dispatch be saved after a delivery had been answered.
+// stops it. Dispatches of one issue take turns too, so the one that stands has the latest figures.
 fn lock_undelivered(office: Staff<Text>, edit tx: Tx, issue: Day) {
   was_delivered = tx.one<Bool>("""
     select was_delivered from {access.issues_to_price(office)} where date = {issue}

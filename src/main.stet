@@ -54,9 +54,10 @@ pub fn main() {
   // Check the settings first, since a migration can't be undone.
   http_config.validate(host)
 
-  // Transactions behave as if they ran one at a time, across all copies of the server. So what a
-  // handler has checked is still true when it commits.
-  var opened = db.open_from_settings(db.all_serializable())
+  // Writes take turns by locks, across all copies of the server: a shop's for its stock, bundles
+  // and bills, and an issue's for its dispatch. Serializable would instead make one start again,
+  // and a large paper's dispatch reads so much that it could lose every time.
+  var opened = db.open_from_settings(db.all_read_committed())
   opened.migrate<database.Migrations>()
 
   // Up to four cores serve requests. They share what's created above, and the database's

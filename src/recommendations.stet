@@ -6,7 +6,7 @@ import server/db { Page, Tx }
 import server/http { SignedIn }
 import server/row
 import server/verbs { Verbs }
-import ./access { AtShop, PlannedShop }
+import ./access { AtShop, PlannedShop, ShopDay }
 import ./allotment { Basis, Portion, Want }
 import ./calendar { ShutDays, Weekday }
 import ./demand { PastDay }
@@ -27,22 +27,48 @@ fn recommend_week(at: AtShop, edit tx: Tx) -> Map<Text, Int> {
   })
 }
 
-// One shop's history is read at a time, so that a long one doesn't hold up other requests.
-pub fn want_of(caller: SignedIn<Text>, edit tx: Tx, shop: PlannedShop, date: Day) -> Want {
-  days = tx.all<PastDay>("""
-    select * from {access.sales(caller)}
-    where shop_id = {shop.id} and extract(isodow from issue)::int = {date.weekday()}
-      and issue < {date}
-    order by issue
-    """)
-  quantity = demand.recommended(shop.starting_copies, days, date.weekday(), time.date(Clock.now()))
-  allotment.want(shop.id, date, shop.ordered, shop.shut_days?.value else ShutDays {}, quantity)
+// Enough that a large paper needs few statements, and few enough that their history is soon read.
+const shops_per_read = 100
+
+// Returns what each of `shops` wants, in the same order.
+pub fn wants_of(
+  caller: SignedIn<Text>,
+  edit tx: Tx,
+  shops: [PlannedShop],
+  date: Day,
+) -> List<Want> {
+  today = time.date(Clock.now())
+  var wants = List<Want>()
+  for batch in shops.chunks(shops_per_read) {
+    sales = tx.all<ShopDay>("""
+      select * from {access.sales(caller)}
+      where shop_id = any({batch.map(shop => shop.id)})
+        and extract(isodow from issue)::int = {date.weekday()} and issue < {date}
+      order by shop_id, issue
+      """)
+    var histories = Map<Int, List<PastDay>>()
+    for sale in sales { histories.get_or_insert(sale.shop_id, []).push(sale.day) }
+
+    for shop in batch {
+      history = histories.swap_remove(shop.id) else []
+      quantity = demand.recommended(shop.starting_copies, history, date.weekday(), today)
+      shut_days = shop.shut_days?.value else ShutDays {}
+      wants.push(allotment.want(shop.id, date, shop.ordered, shut_days, quantity))
+    }
+  }
+
+  wants
 }
 
-fn planned_portion(caller: SignedIn<Text>, edit tx: Tx, shop: PlannedShop, date: Day) -> Portion {
-  if shop.is_dispatched { return shop.portion }
-  want = want_of(caller, edit tx, shop, date)
-  Portion { basis: want.basis, copies: want.wanted }
+fn portions_of(
+  caller: SignedIn<Text>,
+  edit tx: Tx,
+  shops: [PlannedShop],
+  date: Day,
+) -> List<Portion> {
+  if shops.any(shop => shop.is_dispatched) { return shops.map(shop => shop.portion) }
+  wants = wants_of(caller, edit tx, shops, date)
+  wants.map(want => Portion { basis: want.basis, copies: want.wanted })
 }
 
 data PlannedDelivery is Json { shop_id: Int, name: Text, copies: Int, basis: Basis }
@@ -54,8 +80,10 @@ fn plan_deliveries(
   paging: Paging,
 ) -> Page<PlannedDelivery> {
   shops = tx.page<PlannedShop>(access.planned_shops(caller, date), "id", paging.page())
-  items = shops.items.map(shop => {
-    Portion { basis, copies } = planned_portion(caller, edit tx, shop, date)
+  portions = portions_of(caller, edit tx, shops.items, date)
+  items = List.filled_by(portions.size, index => {
+    shop = shops.items[index]
+    Portion { basis, copies } = portions[index]
     PlannedDelivery { shop_id: shop.id, name: shop.name, copies, basis }
   })
 
