@@ -1,9 +1,10 @@
 import json
 import keys { KeyChecks }
 import tasks
-import server/scenarios { Reply, TestClient, kill, move_clock, start }
+import server/scenarios { Reply, TestClient, day, kill, move_clock, start }
 import ./scenes {
-  deliver, figures, office, signed_in, sunday, supplied_shop, test_keys, transfer, with_server,
+  deliver, dispatch, on_january_8, tomorrow, figures, office, signed_in, sunday, supplied_shop,
+  test_keys, transfer, with_server,
 }
 
 with scenarios
@@ -27,6 +28,28 @@ test "a delivery needs a shop, an issue and a number of copies" {
     expect deliver(shop, "2027-01-01", 5).text_at("code") == "no_such_issue"
     expect deliver(shop, sunday, -1).status() == 400
     expect figures(shop, "received") == [10, 20]
+  })
+}
+
+test "copies of an issue can't be delivered until the day before its date" {
+  (day_after, next_week) = ("2027-01-10", "2027-01-16")
+  on_january_8([tomorrow, day_after, next_week], (a, _) => {
+    for client in [signed_in("dan", "driver"), office()] {
+      for (issue, copies) in [(next_week, 20), (day_after, 1)] {
+        refused = deliver(a, issue, copies, by: client)
+        expect refused.status() == 400 and refused.text_at("code") == "future_issue"
+      }
+    }
+
+    expect figures(a, "delivered").is_empty()
+    expect deliver(a, next_week, 0).status() == 204 and dispatch(next_week).status() == 200
+    expect deliver(a, tomorrow, 20).status() == 204
+    expect deliver(a, "2027-01-23", 20).status() == 404
+
+    move_clock(day * 6 + 11h + 59m)
+    expect deliver(a, next_week, 20).status() == 400
+    move_clock(1m)
+    expect deliver(a, next_week, 20).status() == 204
   })
 }
 

@@ -38,8 +38,8 @@ pub fn set_price(issue: Str, price: Str) -> Reply {
   office().put("/issues/{issue}", "\{\"price\":{price}}")
 }
 
-pub fn deliver(shop: Int, issue: Str, copies: Int) -> Reply {
-  office().put("/shops/{shop}/deliveries/{issue}", json.object().put("copies", copies).finish())
+pub fn deliver(shop: Int, issue: Str, copies: Int, by: TestClient = office()) -> Reply {
+  by.put("/shops/{shop}/deliveries/{issue}", json.object().put("copies", copies).finish())
 }
 
 // Two issues of the week before the clock starts.
