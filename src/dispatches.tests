@@ -1,14 +1,13 @@
 import keys { KeyChecks }
 import tasks
-import time
-import server/scenarios { Reply, checkpoint }
+import server/scenarios { Reply, checkpoint, move_clock }
 import server/test_db
 import ./database
 import ./main
 import ./scenes {
-  close_week, correct, on_january_8, tomorrow, bases, boxing_day, deadlock, transfer, count,
-  declare, deliver, dispatch, new_shop, office, order, plan, set_price, shut, signed_in, test_keys,
-  week_after, with_server, with_three_shops, withdraw,
+  close_week, correct, days_after, on_january_8, tomorrow, bases, boxing_day, deadlock, transfer,
+  count, declare, deliver, dispatch, new_shop, office, order, plan, set_price, shut, signed_in,
+  test_keys, week_after, with_server, with_three_shops, withdraw,
 }
 
 with scenarios
@@ -89,7 +88,7 @@ test "a dispatch goes by all that's been recorded, however old the issue" {
     _ = deliver(a, first, 20)
     bundle = declare(a, [(first, 16)]).int_at("id")
     for weeks in 1..=103 {
-      issue = "{time.Date.parse(first)?.plus_days(7 * weeks) else panic("it's a date")}"
+      issue = days_after(first, 7 * weeks)
       expect set_price(issue, "0.80").status() == 200 and deliver(a, issue, 0).status() == 204
     }
 
@@ -190,7 +189,7 @@ test "the plan that's read after a delivery is final, even if a dispatch was und
 
 type ShopId = Int where 1 <= it <= 3
 
-// The dispatch and the deliveries are of the later issue, which nothing has delivered yet.
+// The dispatch and the deliveries are of an issue that nothing has delivered yet.
 type Write =
   | dispatch
   | confirm_price
@@ -202,14 +201,14 @@ type Write =
 
 type Writes = List<Write> where 8 <= it.size <= 12
 
-fn Write.send(self) -> Reply {
+fn Write.send(self, issue: Str) -> Reply {
   match self {
-    :dispatch => dispatch(week_after, 30)
-    :confirm_price => set_price(week_after, "0.80")
-    :deliver(shop) => deliver(shop, week_after, 5)
-    :order(shop) => order(shop, week_after, 5)
+    :dispatch => dispatch(issue, 30)
+    :confirm_price => set_price(issue, "0.80")
+    :deliver(shop) => deliver(shop, issue, 5)
+    :order(shop) => order(shop, issue, 5)
     :shut(shop) => shut(shop, ["saturday"])
-    :declare(shop) => declare(shop, [(week_after, 1), (boxing_day, 1)])
+    :declare(shop) => declare(shop, [(issue, 1), (boxing_day, 1)])
     :transfer(shop) => transfer(shop, shop % 3 + 1, boxing_day, 1)
   }
 }
@@ -222,7 +221,7 @@ test "whichever writes race a dispatch, none deadlocks, and only a delivery stop
     for shop in [a, b, c] { _ = deliver(shop, boxing_day, 20) }
 
     since = checkpoint()
-    replies = tasks.map_index(writes.size, index => writes[index].send())
+    replies = tasks.map_index(writes.size, index => writes[index].send(week_after))
     expect not since.was_logged(deadlock)
     for reply in replies {
       if reply.status() is 200..=204 { continue }
@@ -277,5 +276,24 @@ test "whatever else is being written, a dispatch is done at its first try" (work
 
     dispatches = 1 + workload.count(work => work == :dispatch_day_after)
     expect status == 200 and test_db.rows("select last_value from tries")[0][0] == "{dispatches}"
+  })
+}
+
+type DaysAhead = Int where 2 <= it <= 400
+type Minutes = Int where 0 <= it < 719
+
+// This goes by the harm, and not by which writes are refused.
+test "nothing that's sent about an issue after tomorrow's stops its dispatch" (
+  ahead: DaysAhead,
+  after_noon: Minutes,
+  writes: Writes,
+) {
+  set_time_limit(5m)
+  issue = days_after("2027-01-08", ahead)
+  on_january_8([boxing_day, issue], (_, _) => {
+    _ = new_shop("C")
+    move_clock(1m * after_noon)
+    for write in writes { _ = write.send(issue) }
+    expect dispatch(issue).status() == 200
   })
 }

@@ -2,11 +2,10 @@
 // calls none of the server's code.
 import json { Json }
 import keys { KeyChecks }
-import time
 import server/scenarios { Reply, becomes_true, day, move_clock, wait }
 import ./scenes {
-  dispatch, order, shut, withdraw, bill, close_week, correct, count, declare, deliver, new_shop,
-  office, set_price, sunday, supplied_shop, test_keys, transfer, with_server,
+  days_after, dispatch, order, shut, withdraw, bill, close_week, correct, count, declare, deliver,
+  new_shop, office, set_price, sunday, supplied_shop, test_keys, transfer, with_server,
 }
 
 with scenarios
@@ -23,9 +22,7 @@ const issue_days = [-8, -7, -1, 0, 6]
 // Each issue's own day, and then a Monday, a Tuesday and a Sunday that have no issue yet.
 const planned_days = [-8, -7, -1, 0, 6, 7, 8, 13]
 
-fn date_of(day_number: Int) -> Text {
-  "{time.Date.parse("2027-03-01")?.plus_days(day_number) else panic("it's a date")}"
-}
+fn date_of(day_number: Int) -> Text { days_after("2027-03-01", day_number) }
 
 fn issues_before(day_number: Int) -> List<Int> {
   List.filled_by(issue_days.count(issue_day => issue_day < day_number), issue => Int(issue))
@@ -293,6 +290,11 @@ fn Model.without_future(self, take mix: Mix) -> Mix {
 fn Model.act(edit self, action: Action) {
   match action {
     :deliver(shop, issue, copies) => {
+      if copies > 0 and issue_days[issue] > @today + 1 {
+        expect deliver(shop, dates[issue], copies).status() == 400
+        return
+      }
+
       is_possible = copies + (@moved.get((shop, issue)) else 0) >= 0
       expect deliver(shop, dates[issue], copies).status() == if is_possible { 204 } else { 409 }
       if is_possible { @delivered[(shop, issue)] = copies }
@@ -396,6 +398,10 @@ test "however issues are planned and dispatched, plans, quantities and bills fol
   with_server(() => {
     var model = priced_model()
     for issue, round in rounds {
+      if issue_days[issue] > model.today + 1 {
+        model.pass_days(issue_days[issue] - 1 - model.today)
+      }
+
       for planning in round.plannings { model.plan(planning) }
       model.check_plan(issue_days[issue])
       model.dispatch(issue, round.print_run)

@@ -2,6 +2,7 @@
 // 2027-03-01, just after 09:00.
 import json
 import keys { FakeKeys }
+import time
 import server/db { Schema }
 import server/scenarios { Reply, TestClient, as_user, day, move_clock }
 import server/test_db
@@ -127,6 +128,10 @@ pub fn on_january_8(issues: [Str], scene: fn(Int, Int)) {
 }
 
 pub const tomorrow: Str = "2027-01-09"
+
+pub fn days_after(date: Str, days: Int) -> Text {
+  "{time.Date.parse(date)?.plus_days(days) else panic("it's a date")}"
+}
 
 // Each shop's copies in a day's plan.
 pub fn plan(date: Str) -> List<Int> {
