@@ -61,5 +61,5 @@
 - What's recorded while a dispatch is running may or may not count toward it. The issue's first delivery, or another dispatch of it, waits for it to finish.
 - A print run that's null or left out is all that's wanted, even if that's over 10,000,000.
 - An issue can be dispatched afresh until a copy of it is recorded as delivered, and never after that, even if the delivery is corrected to 0. A delivery of 0 doesn't stop it. Nor does one that was corrected to 0 before there were dispatches, unless it had been billed or passed on, since nothing else recorded it.
-- Drivers may record any delivery, whatever the share, and bills go by what was recorded.
+- Drivers may record any number of copies, whatever the share, and bills go by what was recorded.
 - Withdrawing an order that isn't there gets 404.

@@ -38,7 +38,7 @@ An account's role is `seller`, `driver`, `depot` or `office`. The office may use
 | `GET /shops/:shop/orders` | all | `{date, copies}`, earliest first |
 | `PUT /issues/:date` | office | `{price}` that shops pay for a copy |
 | `GET /issues` | all | |
-| `PUT /shops/:shop/deliveries/:issue` | driver | `{copies}` in all, replacing any earlier figure. 0 is a missed delivery |
+| `PUT /shops/:shop/deliveries/:issue` | driver | `{copies}` in all, replacing any earlier figure. 0 is a missed delivery. Any more, of an issue dated after tomorrow in UTC, gets 400 `future_issue` |
 | `POST /shops/:shop/transfers` | driver | `{to_shop_id, issue, copies}` |
 | `GET /shops/:shop/transfers` | seller, driver | Both in and out |
 | `POST /shops/:shop/bundles` | seller, depot | `{declared: {date: copies}}`. 0 declares a sellout |
@@ -53,6 +53,8 @@ An account's role is `seller`, `driver`, `depot` or `office`. The office may use
 | `PUT /dispatches/:issue` | office | `{print_run}`, up to 10,000,000, or `{}` for all that's wanted. Fixes that day's plan, and can be repeated until a copy is delivered |
 | `GET /dispatches/:issue` | driver, depot | `{issue, print_run, wanted, allotted, spare}` |
 | `GET /dispatches/:issue/shortfalls` | driver, depot | `{shop_id, name, copies, delivered}` for each shop that was delivered less than its share |
+
+A mistaken delivery of tomorrow's issue is still accepted, and stops its dispatch for good, even if it's then set to 0. So dispatch an issue before the drivers set out.
 
 Send an `Idempotency-Key` header with a bundle or a transfer, so that a retry within a day isn't recorded twice, and with a correction, so that a late retry can't undo a newer one. A list gives up to 100 `items`, and a `next` to pass as `?after=`. A refusal has an `error`, and may have a `code`. A shop's number of copies or a price can be up to 100,000, and a bundle can mix up to 366 issues. A shop can declare an issue in up to 100 bundles, each counting once however often it's corrected. After that, only the depot's count or a correction of one of those can add to it. Each copy of the server lets a seller send 120 writes at once and then one every 5 seconds, and answers 429 beyond that.
 

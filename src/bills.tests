@@ -121,9 +121,10 @@ test "each week that fell due during an outage gets its own bill" {
   with_server(() => {
     shop = supplied_shop()
     _ = set_price("2027-03-08", "1.00")
-    _ = deliver(shop, "2027-03-08", 7)
+    move_clock(day * 6)
+    expect deliver(shop, "2027-03-08", 7).status() == 204
     kill()
-    move_clock(day * 24)
+    move_clock(day * 18)
     start([])
 
     expect becomes_true(1m, () => bill_count(shop) == 3)

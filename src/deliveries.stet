@@ -3,6 +3,7 @@
 import error
 import json { Json }
 import sql { Row }
+import time
 import server/db { Page, Tx }
 import server/http { Created }
 import server/row
@@ -23,6 +24,12 @@ data Delivery is Json { copies: Copies }
 fn record_delivery(at: AtShop, edit tx: Tx, issue: Day, delivery: Delivery) {
   stocks = at.stocks_to_supply(edit tx)
   ledger.record(edit tx, stocks, at.shop_id, issue, :delivery(delivery.copies))
+
+  // An issue's first copy stops its dispatch for good, so a mistyped date mustn't be saved. The
+  // ledger goes first, so that an issue which doesn't exist gets 404.
+  if delivery.copies > 0 and time.days_between(time.date(Clock.now()), issue) > 1 {
+    fail error.bad_request("that issue is dated after tomorrow", code: "future_issue")
+  }
 }
 
 type SomeCopies = Copies where it >= 1
