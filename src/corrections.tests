@@ -4,8 +4,9 @@ import tasks
 import server/scenarios { Reply, day, move_clock, wait }
 import server/test_db
 import ./scenes {
-  bill, boxing_day, close_week, correct, count, declare, deliver, figures, new_shop, office,
-  quantity, set_price, signed_in, test_keys, with_server,
+  bill, dispatch, expect_conflict, on_january_8, plan, tomorrow, boxing_day, close_week, correct,
+  count, declare, deliver, figures, new_shop, office, quantity, set_price, signed_in, test_keys,
+  with_server,
 }
 
 with scenarios
@@ -28,6 +29,10 @@ fn with_two_shops(scene: fn(Int, Int)) {
 }
 
 fn shown(shop: Int, bundle: Int) -> Reply { office().get("/shops/{shop}/bundles/{bundle}") }
+
+fn earlier(bundle: Reply) -> List<Text> {
+  List.filled_by(bundle.int_at("earlier.size"), index => bundle.json_at("earlier.{index}.declared"))
+}
 
 fn weekend_quantities(shop: Int) -> (Int, Int) {
   (quantity(shop, "saturday"), quantity(shop, "sunday"))
@@ -148,7 +153,7 @@ test "a bundle is corrected by its own seller, the depot or the office" {
   })
 }
 
-test "a bundle counts once toward an issue's limit, and only while it declares that issue" {
+test "a bundle counts once toward an issue's limit, even after it stops declaring that issue" {
   with_two_shops((a, _) => {
     first = declare(a, [(boxing_day, 1)]).int_at("id")
     for _ in 1..100 { expect declare(a, [(boxing_day, 1)]).status() == 201 }
@@ -159,27 +164,75 @@ test "a bundle counts once toward an issue's limit, and only while it declares t
     expect correct(a, last, [(boxing_day, 1)]).status() == 409
     expect figures(a, "returned") == [1, 101] and not shown(a, last).contains("corrected_at")
 
-    expect correct(a, first, [(day_after, 2)]).status() == 200
-    expect correct(a, last, [(boxing_day, 1)]).status() == 200
-    expect figures(a, "returned") == [2, 100]
+    expect correct(a, first, [(day_after, 1)]).status() == 200
+    expect declare(a, [(boxing_day, 1)]).status() == 409
+    expect correct(a, last, [(boxing_day, 1)]).status() == 409
+    expect figures(a, "returned") == [2, 99] and earlier(shown(a, last)).is_empty()
+
+    expect correct(a, first, [(boxing_day, 1)]).status() == 200
+    expect figures(a, "returned") == [1, 100]
   })
 }
 
-test "a count stands when the declaration is corrected, before it or after" {
+test "a count stands over a correction that came before it" {
   with_two_shops((a, _) => {
     bundle = declare(a, [(boxing_day, 16)]).int_at("id")
     _ = correct(a, bundle, [(boxing_day, 6)])
     counted = count(a, bundle, [(boxing_day, 4)])
-    expect counted.contains("corrected_at") and figures(a, "returned") == [0, 4]
-
-    corrected = correct(a, bundle, [(boxing_day, 18), (day_after, 9)])
-    expect corrected.json_at("declared") == `{"2026-12-26":18,"2026-12-27":9}`
-    for field in ["counted", "counted_at"] {
-      expect corrected.json_at(field) == counted.json_at(field)
-    }
-
+    expect counted.contains("corrected_at") and earlier(counted) == [`{"2026-12-26":16}`]
     expect figures(a, "returned") == [0, 4] and weekend_quantities(a) == (18, 20)
     expect count(a, bundle, [(day_after, 2)]).status() == 200 and figures(a, "returned") == [2, 0]
+  })
+}
+
+test "nobody can correct a bundle that's been counted, even to the same" {
+  on_january_8([boxing_day], (a, _) => {
+    _ = deliver(a, boxing_day, 20)
+    bundle = declare(a, [(boxing_day, 6)]).int_at("id")
+    counted = count(a, bundle, [])
+    for client in [signed_in("ann", "seller", a), signed_in("dee", "depot"), office()] {
+      for copies in [0, 6] {
+        expect_conflict(correct(a, bundle, [(boxing_day, copies)], by: client), "already_counted")
+      }
+    }
+
+    expect shown(a, bundle).body == counted.body and not counted.contains("corrected_at")
+    expect counted.json_at("declared") == `{"2026-12-26":6}` and counted.json_at("earlier") == "[]"
+    expect quantity(a, "saturday") == 20
+    expect count(a, bundle, [(boxing_day, 5)]).status() == 200 and figures(a, "credited") == [5]
+  })
+}
+
+test "a bundle shows the declarations that were replaced, and can have ten" {
+  on_january_8([boxing_day, tomorrow], (a, b) => {
+    [bundle, _] = [a, b].map(shop => {
+      _ = deliver(shop, boxing_day, 20)
+      declare(shop, [(boxing_day, 16)]).int_at("id")
+    }) else panic("there are two")
+
+    ann = signed_in("ann", "seller", a)
+    first = correct(a, bundle, [(boxing_day, 0)], by: ann)
+    expect dispatch(tomorrow, 24).status() == 200 and plan(tomorrow) == [16, 8]
+    wait(2s)
+    second = correct(a, bundle, [(boxing_day, 16)], by: ann)
+    again = correct(a, bundle, [(boxing_day, 16)], by: ann)
+
+    expect again.json_at("declared") == `{"2026-12-26":16}`
+    expect earlier(again) == [`{"2026-12-26":16}`, `{"2026-12-26":0}`]
+    for index, reply in [first, second] {
+      expect again.text_at("earlier.{index}.replaced_at") == reply.text_at("corrected_at")
+    }
+
+    expect figures(a, "credited") == [16] and quantity(a, "saturday") == 12
+
+    for copies in 1..=8 {
+      expect correct(a, bundle, [(boxing_day, copies)]).status() == 200
+    }
+
+    expect_conflict(correct(a, bundle, [(boxing_day, 9)]), "too_many_corrections")
+    expect figures(a, "returned") == [8]
+    expect earlier(correct(a, bundle, [(boxing_day, 8)])).size == 10
+    expect count(a, bundle, [(boxing_day, 7)]).status() == 200
   })
 }
 

@@ -43,6 +43,10 @@ pub fn deliver(shop: Int, issue: Str, copies: Int, by: TestClient = office()) ->
   by.put("/shops/{shop}/deliveries/{issue}", json.object().put("copies", copies).finish())
 }
 
+pub fn expect_conflict(reply: Reply, code: Str) {
+  expect reply.status() == 409 and reply.text_at("code") == code
+}
+
 // Two issues of the week before the clock starts.
 pub const saturday: Str = "2027-02-27"
 pub const sunday: Str = "2027-02-28"
