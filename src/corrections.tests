@@ -4,9 +4,9 @@ import tasks
 import server/scenarios { Reply, day, move_clock, wait }
 import server/test_db
 import ./scenes {
-  bill, dispatch, expect_conflict, on_january_8, plan, tomorrow, boxing_day, close_week, correct,
-  count, declare, deliver, figures, new_shop, office, quantity, set_price, signed_in, test_keys,
-  with_server,
+  bill, declarations, earlier, dispatch, expect_conflict, on_january_8, plan, tomorrow, boxing_day,
+  close_week, correct, count, declare, deliver, figures, new_shop, office, quantity, set_price,
+  signed_in, test_keys, with_server,
 }
 
 with scenarios
@@ -29,10 +29,6 @@ fn with_two_shops(scene: fn(Int, Int)) {
 }
 
 fn shown(shop: Int, bundle: Int) -> Reply { office().get("/shops/{shop}/bundles/{bundle}") }
-
-fn earlier(bundle: Reply) -> List<Text> {
-  List.filled_by(bundle.int_at("earlier.size"), index => bundle.json_at("earlier.{index}.declared"))
-}
 
 fn weekend_quantities(shop: Int) -> (Int, Int) {
   (quantity(shop, "saturday"), quantity(shop, "sunday"))
@@ -281,5 +277,46 @@ test "a bundle that's corrected again and again takes no more rows" {
     }
 
     expect test_db.read_rows().size == rows
+  })
+}
+
+type Few = Int where 0 <= it <= 2
+
+// A bundle is sent these copies of Boxing Day's issue, and of the next day's if there are any.
+data Sent { first: Few, second: Few? }
+
+type Sendings = List<Sent> where 4 <= it.size <= 16
+type Turn = Int where 0 <= it < 16
+
+fn Sent.lines(self) -> List<(Str, Int)> {
+  var lines: List<(Str, Int)> = [(boxing_day, @first)]
+  if @second is some(copies) { lines.push((day_after, copies)) }
+  lines
+}
+
+test "whatever arrives at once, each declaration that was accepted can still be seen" (
+  sendings: Sendings,
+  counted_turn: Turn?,
+) {
+  set_time_limit(5m)
+  with_two_shops((a, _) => {
+    readers = [signed_in("ann", "seller", a), signed_in("dee", "depot"), office()]
+    sent = declare(a, [(boxing_day, 16)])
+    bundle = sent.int_at("id")
+    replies = tasks.map_index(sendings.size, turn => {
+      lines = sendings[turn].lines()
+      if counted_turn == turn { count(a, bundle, lines) } else { correct(a, bundle, lines) }
+    })
+
+    expect replies.all(reply => reply.status() is 200 | 409)
+    accepted = [sent] + replies.filter(reply => reply.status() == 200)
+    for reader in readers {
+      expect Set.of(declarations(a, bundle, by: reader))
+        == Set.of(accepted.map(reply => reply.json_at("declared")))
+    }
+
+    last = shown(a, bundle)
+    times = List.filled_by(earlier(last).size, at => last.text_at("earlier.{at}.replaced_at"))
+    expect times.is_sorted()
   })
 }

@@ -4,8 +4,9 @@ import json { Json }
 import keys { KeyChecks }
 import server/scenarios { Reply, becomes_true, day, move_clock, wait }
 import ./scenes {
-  days_after, dispatch, order, shut, withdraw, bill, close_week, correct, count, declare, deliver,
-  new_shop, office, set_price, sunday, supplied_shop, test_keys, transfer, with_server,
+  contents_json, declarations, expect_conflict, days_after, dispatch, order, shut, withdraw, bill,
+  close_week, correct, count, declare, deliver, new_shop, office, set_price, sunday, supplied_shop,
+  test_keys, transfer, with_server,
 }
 
 with scenarios
@@ -72,8 +73,15 @@ data Model {
 data ModelShutDays { on_sundays: Bool, from: Int?, to: Int? }
 data ModelShare { basis: Text, copies: Int }
 
-// A correction leaves no trace here, so the figures are as if it had been the first declaration.
-data ModelBundle { id: Int, shop: Int, declared: Mix, counted: Mix? = none }
+// No figure here goes by `earlier`, so each is as if the latest declaration had been the first.
+data ModelBundle {
+  id: Int,
+  shop: Int,
+  declared: Mix,
+  earlier: List<Mix> = [],
+  counted: Mix? = none,
+}
+
 data ModelBill { shop: Int, monday: Int, cents: Int, body: Text }
 
 // A bill's line and a shop's standing on an issue, as the API shows them.
@@ -129,6 +137,11 @@ fn Model.next_line(self, shop: Int, issue: Int) -> Line? {
 
 fn lines_of(mix: Mix) -> List<(Str, Int)> {
   [0, 1, 2, 3, 4].filter_map(issue => some((dates[issue], Int(try mix[issue]))))
+}
+
+fn ModelBundle.check_declarations(self) {
+  expect declarations(@shop, @id)
+    == (@earlier + [@declared]).map(mix => contents_json(lines_of(mix)))
 }
 
 // Each bill has to bring what the shop has paid up to what it has sold so far.
@@ -319,13 +332,23 @@ fn Model.act(edit self, action: Action) {
     :correct(number, sent) => if not @bundles.is_empty() {
       (index, mix) = (number % @bundles.size, @without_future(sent))
       edit bundle = @bundles[index]
+      if bundle.counted is not none {
+        return expect_conflict(correct(bundle.shop, bundle.id, lines_of(sent)), "already_counted")
+      }
+
       if mix != sent {
         expect correct(bundle.shop, bundle.id, lines_of(sent)).status() == 400
       }
 
       reply = correct(bundle.shop, bundle.id, lines_of(mix))
-      expect reply.status() == if lines_of(mix).is_empty() { 400 } else { 200 }
-      if reply.status() == 200 { bundle.declared = mix }
+      if lines_of(mix).is_empty() {
+        expect reply.status() == 400
+      } else if mix != bundle.declared and bundle.earlier.size == 10 {
+        expect_conflict(reply, "too_many_corrections")
+      } else {
+        expect reply.status() == 200
+        if mix != bundle.declared { bundle.earlier.push(replace(edit bundle.declared, mix)) }
+      }
     }
     :count(number, sent) => if not @bundles.is_empty() {
       (index, found) = (number % @bundles.size, @without_future(sent))
@@ -374,6 +397,7 @@ test "whatever is reported and when, bills and quantities follow the sales" (act
 
     model.pass_days(16)
     for day_number in planned_days { model.check_plan(day_number) }
+    for bundle in model.bundles { bundle.check_declarations() }
     for closed in model.bills {
       expect bill(closed.shop, date_of(closed.monday)).body == closed.body
     }

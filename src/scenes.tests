@@ -70,9 +70,13 @@ pub fn transfer(from: Int, to: Int, issue: Str, copies: Int) -> Reply {
   office().post("/shops/{from}/transfers", body)
 }
 
-fn bundle_body(field: Str, contents: [(Str, Int)]) -> Text {
+pub fn contents_json(contents: [(Str, Int)]) -> Text {
   lines = contents.map(((issue, copies)) => "{json.quote(issue)}:{copies}")
-  "\{{json.quote(field)}:\{{lines.join(",")}}}"
+  "\{{lines.join(",")}}"
+}
+
+fn bundle_body(field: Str, contents: [(Str, Int)]) -> Text {
+  "\{{json.quote(field)}:{contents_json(contents)}}"
 }
 
 pub fn declare(shop: Int, contents: [(Str, Int)]) -> Reply {
@@ -85,6 +89,17 @@ pub fn correct(shop: Int, bundle: Int, contents: [(Str, Int)], by: TestClient = 
 
 pub fn count(shop: Int, bundle: Int, contents: [(Str, Int)]) -> Reply {
   office().put("/shops/{shop}/bundles/{bundle}/count", bundle_body("counted", contents))
+}
+
+// The declarations that a bundle's corrections replaced, oldest first.
+pub fn earlier(bundle: Reply) -> List<Text> {
+  List.filled_by(bundle.int_at("earlier.size"), index => bundle.json_at("earlier.{index}.declared"))
+}
+
+// All that a bundle has ever declared.
+pub fn declarations(shop: Int, bundle: Int, by: TestClient = office()) -> List<Text> {
+  shown = by.get("/shops/{shop}/bundles/{bundle}")
+  earlier(shown) + [shown.json_at("declared")]
 }
 
 pub fn close_week(shop: Int, week: Str) -> Reply {
