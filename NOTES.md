@@ -1,14 +1,14 @@
 # Notes
 
 ## Open questions
-- **Should a bundle that's been counted still be correctable?** It is, but the count stands (rule 5), so its returns and credits don't move. The declaration that the count contradicted is then gone, and only a `corrected_at` that's after `counted_at` shows that there was one.
+None.
 
 ## Rules that must always hold
 1. A shop is never credited for more copies of an issue than it ended up receiving.
 2. A copy is credited at the price that was charged for it.
 3. A closed bill never changes.
 4. A shop's bills add up to the copies that it sold: nothing is billed twice, and nothing that's reported late is lost.
-5. Where the depot's count contradicts a declaration, the count stands, even if the declaration is corrected later.
+5. Where the depot's count contradicts a declaration, the count stands. A bundle that's been counted can't be corrected.
 6. A day with a missed delivery never lowers a shop's recommended quantity, and nor does a sellout.
 7. A seller sees, declares, corrects bundles and sets shut days for their own shop alone. They see their own share of a dispatch, although it depends on other shops, but never its totals.
 8. An account has at most one token that works.
@@ -16,8 +16,9 @@
 10. Once a copy of an issue has been delivered, its dispatch never changes.
 11. A short delivery never lowers a shop's quantity.
 12. After a correction, a shop's returns, credits and quantities are what they'd be if the bundle had been declared that way in the first place.
-13. A refused correction changes nothing, and sending the same one again changes no figure.
+13. A refused request changes no record, and sending the same correction again changes no figure.
 14. A dispatch's shares go by all that was recorded before it was asked for, however old the issue.
+15. Whatever a bundle declares stays visible to its seller, the depot and the office. What a correction replaced before there was an `earlier` is gone.
 
 ## Other rules
 
@@ -36,8 +37,9 @@
 - A return of more than was received is accepted, but the excess isn't credited unless a delivery or a transfer turns up to cover it.
 - A bundle that names an issue which doesn't exist, or is dated after today, is refused whole.
 - A bundle is credited as declared until it's counted. An issue that the count leaves out gets nothing, and the latest count stands.
-- A correction replaces a bundle's whole declaration, and is refused for whatever a new bundle would be. An issue that it leaves out is no longer declared there, even as a sellout, and the bundle no longer counts toward that issue's limit.
-- Every correction that's accepted sets `corrected_at`, even one that changes no figure.
+- A correction replaces a bundle's whole declaration, and is refused for whatever a new bundle would be. An issue that it leaves out is no longer declared there, even as a sellout. What's in `earlier` affects no credit or quantity.
+- A counted bundle's `already_counted` comes before any refusal of the issues that a correction names, and `too_many_corrections` comes after those that get 400 or 404.
+- Every correction that's accepted sets `corrected_at`, even one that declares the same, and so adds nothing to `earlier`. The order of the issues makes no difference, but a 0 that's added or left out does.
 - An issue that a correction takes out stays in the shop's list of issues, with figures of 0 if the shop never had it.
 - A shop can't pass on more than it received, so a delivery has to be recorded before a transfer from it. A wrong transfer is undone by one in the other direction.
 - A transfer moves the charge for its copies to the shop that gets them.

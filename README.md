@@ -42,9 +42,9 @@ An account's role is `seller`, `driver`, `depot` or `office`. The office may use
 | `POST /shops/:shop/transfers` | driver | `{to_shop_id, issue, copies}` |
 | `GET /shops/:shop/transfers` | seller, driver | Both in and out |
 | `POST /shops/:shop/bundles` | seller, depot | `{declared: {date: copies}}`. 0 declares a sellout |
-| `PUT /shops/:shop/bundles/:id` | seller, depot | `{declared: {date: copies}}`, replacing the whole declaration, and sets `corrected_at`. A count still stands |
+| `PUT /shops/:shop/bundles/:id` | seller, depot | `{declared: {date: copies}}`, replacing the whole declaration, and sets `corrected_at`. Gets 409 `already_counted` after a count, and `too_many_corrections` if it would add an 11th to `earlier` |
 | `PUT /shops/:shop/bundles/:id/count` | depot | `{counted: {date: copies}}` for the whole bundle |
-| `GET /shops/:shop/bundles`, `…/bundles/:id` | seller, depot | What was declared and counted |
+| `GET /shops/:shop/bundles`, `…/bundles/:id` | seller, depot | The list has each bundle's times. One bundle also has what was `declared` and `counted`, and `earlier`: each declaration that a correction replaced, as `{declared, replaced_at}`, oldest first |
 | `GET /shops/:shop/issues` | seller | Copies delivered, received, returned, credited and sold |
 | `POST /shops/:shop/bills` | office | `{week}`, a Monday. Closes a finished week without waiting for Wednesday |
 | `GET /shops/:shop/bills`, `…/bills/:week` | seller | A line for each issue. A negative total is owed to the shop |
@@ -56,7 +56,7 @@ An account's role is `seller`, `driver`, `depot` or `office`. The office may use
 
 A mistaken delivery of tomorrow's issue is still accepted, and stops its dispatch for good, even if it's then set to 0. So dispatch an issue before the drivers set out.
 
-Send an `Idempotency-Key` header with a bundle or a transfer, so that a retry within a day isn't recorded twice, and with a correction, so that a late retry can't undo a newer one. A list gives up to 100 `items`, and a `next` to pass as `?after=`. A refusal has an `error`, and may have a `code`. A shop's number of copies or a price can be up to 100,000, and a bundle can mix up to 366 issues. A shop can declare an issue in up to 100 bundles, each counting once however often it's corrected. After that, only the depot's count or a correction of one of those can add to it. Each copy of the server lets a seller send 120 writes at once and then one every 5 seconds, and answers 429 beyond that.
+Send an `Idempotency-Key` header with a bundle or a transfer, so that a retry within a day isn't recorded twice, and with a correction, so that a late retry can't undo a newer one. A list gives up to 100 `items`, and a `next` to pass as `?after=`. A refusal has an `error`, and may have a `code`. A shop's number of copies or a price can be up to 100,000, and a bundle can mix up to 366 issues. A shop can declare an issue in up to 100 bundles, each counting once however often it's corrected, even if the issue is now only in its `earlier`. After that, only the depot's count or a correction of one of those can add to it. Each copy of the server lets a seller send 120 writes at once and then one every 5 seconds, and answers 429 beyond that.
 
 ## What's proved, and what isn't
 
@@ -64,7 +64,7 @@ Send an `Idempotency-Key` header with a bundle or a transfer, so that a retry wi
 - A shop's credit for an issue is the lesser of what it sent back and what it received after transfers. It can't pass on more than it had.
 - With its earlier bills, an issue's line on a bill charges a shop for exactly the copies that it sold. It's never left credited for more copies than it was charged for.
 - Once a bundle is counted, it adds just what was counted to each issue's returns.
-- After a declaration is corrected, the returns are what they'd be had the bundle been declared that way at first. They don't change if the bundle has been counted, or already declares the same.
+- After a declaration is corrected, the returns are what they'd be had the bundle been declared that way at first.
 - A weekday's quantity follows the rule in NOTES.md, from that weekday's issues alone.
 - The quantity is more than the shop sold of that weekday's latest issue, if it had any copies. That leaves out an issue whose returns are still awaited, or that was dispatched as `shut` or `order`.
 - A missed delivery, a sellout or a delivery below the shop's share never leaves a quantity lower than it would be without that day. Only a dispatch gives a share, so without one a small delivery can lower the quantity.
@@ -84,11 +84,12 @@ Each proof says that a calculation's answer is right for the figures that it's g
 - A shop's totals agree with its transfers and bundles, and with its bills for each issue that has nothing left to bill.
 - A dispatch's shares add up to the lesser of its print run and what was wanted. None is more than was wanted, and one that's marked `order` is met in full.
 - Once a copy of an issue has been recorded as delivered, its dispatch and shares can't be added to, changed or removed.
-- No new bundle or correction declares an issue that 100 of its shop's other bundles declare, and the admin has no stored token.
+- A line of a declaration can't be changed, and is removed only if its bundle has the same line in `earlier`. Nothing in `earlier` is changed or removed.
+- No new bundle or correction declares an issue that 100 of its shop's other bundles declare or have in `earlier`, and the admin has no stored token.
 
 **Only tested:**
 - Reading the right rows and saving the answers, which week an issue is billed in, and the closing job. Random sequences of requests and passing days are run against a plain model, which checks each bill's lines, each issue's figures, the weekday quantities, the delivery plans, and each dispatch's totals and shortfalls.
-- That credits and quantities follow a correction, which the model checks too, and that a refused correction changes nothing.
+- That credits and quantities follow a correction, which the model checks too, and that a refused correction changes nothing. That a counted bundle can't be corrected, and that `earlier` shows every declaration in order.
 - Who may do what, and that nothing a seller is sent depends on another shop's figures, apart from their share of a short print run.
 - Races, retries and crashes, that writes which arrive at once don't deadlock, and that generated requests get no 500.
 - That the issues which were delivered before there were dispatches are found on upgrading.

@@ -214,6 +214,9 @@ Bundles is tables.Shared { name = "bundle" }
 pub type BundleLines {}
 BundleLines is tables.Shared { name = "bundle_line" }
 
+pub type EarlierLines {}
+EarlierLines is tables.Shared { name = "earlier_line" }
+
 // The depot may declare a bundle too, for one that turns up unannounced.
 pub fn AtShop.bundles(self) -> sql.Writable<Bundles, sql.Everyone> {
   @must_be([:seller, :depot])
@@ -223,6 +226,11 @@ pub fn AtShop.bundles(self) -> sql.Writable<Bundles, sql.Everyone> {
 pub fn AtShop.bundle_lines(self) -> sql.Writable<BundleLines, sql.Everyone> {
   @must_be([:seller, :depot])
   BundleLines.rows().restrict_to("shop_id = {@shop_id}")
+}
+
+pub fn AtShop.earlier_lines(self) -> sql.Writable<EarlierLines, sql.Everyone> {
+  @must_be([:seller, :depot])
+  EarlierLines.rows().restrict_to("shop_id = {@shop_id}")
 }
 
 pub fn AtShop.bundles_to_count(self) -> sql.Writable<Bundles, sql.Everyone> {

@@ -21,6 +21,7 @@ pub fn add_routes(edit router: http.Router<Text>) {
 }
 
 const max_issues = 366
+const max_earlier = 10
 
 type Report = Contents where it.size <= max_issues
 
@@ -28,6 +29,18 @@ type Source = declared | counted
 Source is Row
 
 data Line is Row { bundle_id: Int, shop_id: Int, source: Source, issue: Day, copies: Copies }
+
+data EarlierLine is Row {
+  bundle_id: Int,
+  shop_id: Int,
+  number: Int,
+  replaced_at: Moment,
+  issue: Day,
+  copies: Copies,
+}
+
+// A declaration that a correction replaced.
+data Earlier is Json { declared: Contents, replaced_at: Moment }
 
 data Summary is Json, Row {
   id: Int,
@@ -41,6 +54,7 @@ data Bundle is Json {
   id: Int,
   declared_at: Moment,
   declared: Contents,
+  earlier: List<Earlier>,
   corrected_at: Moment?,
   counted_at: Moment?,
   counted: Contents?,
@@ -67,21 +81,49 @@ fn declare_bundle(at: AtShop, edit tx: Tx, new: Declaration) -> Created<Bundle> 
   Created(show_bundle(at, edit tx, id))
 }
 
-// A correction replaces the whole declaration. If the bundle has been counted, the count stands.
+// A correction replaces the whole declaration, which is kept as an earlier one.
 fn correct_bundle(at: AtShop, edit tx: Tx, id: Int, new: Declaration) -> Bundle {
   stocks = at.stocks_to_return(edit tx)
   before = show_bundle(at, edit tx, id)
-  new.must_name_an_issue()
-  for issue, copies in returns.redeclared(before.declared, before.counted, new.declared) {
-    ledger.record(edit tx, stocks, at.shop_id, issue, :returns(copies))
+  if before.counted is not none {
+    fail error.conflict("that bundle has been counted", code: "already_counted")
   }
 
-  tx.must_change("update {at.bundles()} set corrected_at = now() where id = {id}")
+  new.must_name_an_issue()
 
-  // The old lines go first, so that the bundle counts once toward each issue's limit.
-  tx.execute("delete from {at.bundle_lines()} where bundle_id = {id} and source = 'declared'")
-  add_lines(at, edit tx, id, :declared, new.declared)
+  // `now()` is from before the wait for the shop's lock, so it could put corrections out of order.
+  corrected_at = row.required(tx.execute_one<Moment>("""
+    update {at.bundles()} set corrected_at = clock_timestamp() where id = {id}
+    returning corrected_at
+    """))
+
+  if new.declared != before.declared {
+    for issue, copies in returns.corrections(before.declared, new.declared) {
+      ledger.record(edit tx, stocks, at.shop_id, issue, :returns(copies))
+    }
+
+    tx.execute("delete from {at.bundle_lines()} where bundle_id = {id} and source = 'declared'")
+    add_lines(at, edit tx, id, :declared, new.declared)
+    keep_declaration(at, edit tx, before, corrected_at)
+  }
+
   show_bundle(at, edit tx, id)
+}
+
+fn keep_declaration(at: AtShop, edit tx: Tx, bundle: Bundle, replaced_at: Moment) {
+  number = bundle.earlier.size + 1
+  if number > max_earlier {
+    fail error.conflict(
+      "that bundle has been corrected {max_earlier} times",
+      code: "too_many_corrections",
+    )
+  }
+
+  lines = bundle.declared.map((issue, copies) => {
+    EarlierLine { bundle_id: bundle.id, shop_id: at.shop_id, number, replaced_at, issue, copies }
+  })
+
+  _ = tx.insert_all(at.earlier_lines(), lines)
 }
 
 data Count is Json { counted: Report }
@@ -95,7 +137,7 @@ fn count_bundle(at: AtShop, edit tx: Tx, id: Int, count: Count) -> Bundle {
     ledger.record(edit tx, stocks, at.shop_id, issue, :returns(copies))
   }
 
-  tx.must_change("update {bundles} set counted_at = now() where id = {id}")
+  tx.must_change("update {bundles} set counted_at = clock_timestamp() where id = {id}")
   tx.execute("delete from {at.bundle_lines()} where bundle_id = {id} and source = 'counted'")
   add_lines(at, edit tx, id, :counted, count.counted)
   show_bundle(at, edit tx, id)
@@ -124,10 +166,21 @@ fn show_bundle(at: AtShop, edit tx: Tx, id: Int) -> Bundle {
     id,
     declared_at: summary.declared_at,
     declared: contents_from(lines, :declared),
+    earlier: earlier_declarations(at, edit tx, id),
     corrected_at: summary.corrected_at,
     counted_at: summary.counted_at,
     counted: summary.counted_at.map(_ => contents_from(lines, :counted)),
   }
+}
+
+fn earlier_declarations(at: AtShop, edit tx: Tx, id: Int) -> List<Earlier> {
+  lines = tx.all<EarlierLine>(
+    "select * from {at.earlier_lines()} where bundle_id = {id} order by number, issue"
+  )
+  lines.chunks_by(line => line.number).map(same => Earlier {
+    declared: Map.of(same, line => (line.issue, line.copies)),
+    replaced_at: same[0].replaced_at,
+  })
 }
 
 fn contents_from(lines: [Line], source: Source) -> Contents {

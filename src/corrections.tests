@@ -104,11 +104,11 @@ test "a correction moves a sellout to the right day" {
   })
 }
 
-test "a correction is refused as a new bundle is, even after a count, and then changes nothing" {
-  is_counted = each(false, true)
+test "a correction is refused as a new bundle is, even after ten, and then changes nothing" {
+  corrections = each(0, 10)
   with_two_shops((a, _) => {
-    bundle = declare(a, [(boxing_day, 6)]).int_at("id")
-    if is_counted { _ = count(a, bundle, [(boxing_day, 6)]) }
+    bundle = declare(a, [(boxing_day, 6 + corrections)]).int_at("id")
+    for more in reverse 0..corrections { _ = correct(a, bundle, [(boxing_day, 6 + more)]) }
     before = shown(a, bundle)
     _ = set_price("2027-01-09", "0.80")
 
@@ -124,7 +124,8 @@ test "a correction is refused as a new bundle is, even after a count, and then c
     }
 
     expect correct(a, 999, [(boxing_day, 2)]).status() == 404
-    expect shown(a, bundle).body == before.body and not before.contains("corrected_at")
+    expect shown(a, bundle).body == before.body
+    expect before.contains("corrected_at") == (corrections > 0)
     expect figures(a, "returned") == [0, 6]
   })
 }
@@ -241,10 +242,16 @@ test "of corrections that arrive at once, one stands whole, unless a count is am
       correct(a, bundle, [(boxing_day, turn), (day_after, turn + 1)]).status()
     })
 
-    expect statuses.all(status => status == 200)
+    // The corrections that came after a count are refused, and the rest each replaced one.
+    refused = statuses.count(status => status == 409)
+    expect statuses.count(status => status == 200) == 5 - refused and statuses[2] == 200
+    expect earlier(shown(a, bundle)).size == if has_count { 4 - refused } else { 5 }
+    if has_count { expect figures(a, "returned") == [0, 9] }
+
+    if refused == 4 { return }
     last = shown(a, bundle).int_at("declared.{boxing_day}")
     expect shown(a, bundle).int_at("declared.{day_after}") == last + 1
-    expect figures(a, "returned") == if has_count { [0, 9] } else { [last + 1, last] }
+    expect has_count or figures(a, "returned") == [last + 1, last]
   })
 }
 
@@ -268,15 +275,29 @@ test "a late retry of a correction, with its key, doesn't undo a newer one" {
   })
 }
 
-test "a bundle that's corrected again and again takes no more rows" {
+test "a bundle that's corrected again and again takes no more rows after the tenth time" {
   with_two_shops((a, _) => {
-    bundle = declare(a, [(boxing_day, 16)]).int_at("id")
-    rows = test_db.read_rows().size
-    for turn in 0..101 {
+    bundle = declare(a, [(boxing_day, 200)]).int_at("id")
+    for turn in 0..10 {
       expect correct(a, bundle, [(boxing_day, turn)]).status() == 200
     }
 
+    rows = test_db.read_rows().size
+    for turn in 10..60 {
+      expect correct(a, bundle, [(boxing_day, turn)]).status() == 409
+      expect correct(a, bundle, [(boxing_day, 9)]).status() == 200
+    }
+
     expect test_db.read_rows().size == rows
+  })
+}
+
+test "a declaration is the same in any order, but not without one of its sellouts" {
+  with_two_shops((a, _) => {
+    bundle = declare(a, [(boxing_day, 6), (day_after, 0)]).int_at("id")
+    expect earlier(correct(a, bundle, [(day_after, 0), (boxing_day, 6)])).is_empty()
+    expect earlier(correct(a, bundle, [(boxing_day, 6)])) == [`{"2026-12-26":6,"2026-12-27":0}`]
+    expect weekend_quantities(a) == (17, 20)
   })
 }
 

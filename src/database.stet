@@ -336,5 +336,50 @@ pub Migrations is db.Schema {
     db_rules.on_delete("share_is_kept", "share", old_is_undelivered),
     db.step("index_shares", "create index share_by_shop on share (shop_id, issue)"),
     db.step("correct_bundles", "alter table bundle add column corrected_at timestamptz"),
+    // The lines of each declaration that a correction replaced. A bundle numbers those from 1.
+    db.step(
+      "create_earlier_line",
+      """
+        create table earlier_line (
+          bundle_id bigint not null,
+          shop_id bigint not null,
+          number bigint not null check (number between 1 and 10),
+          replaced_at timestamptz not null,
+          issue date not null,
+          copies bigint not null check (copies >= 0),
+          primary key (bundle_id, number, issue),
+          foreign key (shop_id, bundle_id) references bundle (shop_id, id));
+        create index earlier_line_by_stock on earlier_line (shop_id, issue, bundle_id)
+        """,
+    ),
+    db_rules.on_update("earlier_line_is_final", "earlier_line", "false"),
+    db_rules.on_delete("earlier_line_is_kept", "earlier_line", "false"),
+    db_rules.on_update("bundle_line_is_final", "bundle_line", "false"),
+    db_rules.on_delete(
+      "declaration_is_kept",
+      "bundle_line",
+      """
+        old.source = 'counted' or exists (
+          select 1 from earlier_line
+          where shop_id = old.shop_id and issue = old.issue and bundle_id = old.bundle_id
+            and copies = old.copies)
+        """,
+    ),
+    // If a correction freed a bundle's place, a seller could store earlier lines without end.
+    db_rules.on_insert(
+      "bundles_of_an_issue_are_limited",
+      "bundle_line",
+      """
+        new.source = 'counted' or 100 >= (
+          select count(*) from (
+            select bundle_id from bundle_line
+            where shop_id = new.shop_id and issue = new.issue and source = 'declared'
+            union
+            select bundle_id from earlier_line
+            where shop_id = new.shop_id and issue = new.issue) declaring)
+        """,
+      message: "One of those issues has been declared in 100 of this shop's bundles already.",
+    ),
+    db_rules.drop("declarations_are_limited"),
   ]
 }

@@ -5,9 +5,9 @@ import server/scenarios
 import server/test_db
 import ./main
 import ./scenes {
-  close_week, correct, declare, deliver, figures, office, boxing_day, dispatch, order, week_after,
-  with_three_shops, new_shop, saturday, set_price, sunday, supplied_shop, test_keys, transfer,
-  with_server,
+  close_week, correct, declarations, earlier, declare, deliver, figures, office, boxing_day,
+  dispatch, order, week_after, with_three_shops, new_shop, saturday, set_price, sunday,
+  supplied_shop, test_keys, transfer, with_server,
 }
 
 with scenarios
@@ -146,11 +146,27 @@ const rows_before_corrections: Sql = """
   insert into bundle_line values (1, 1, '2027-02-27', 16)
   """
 
-test "an older database's bundle has no time of correction, and can be corrected" {
+test "an older database's bundle has no corrections, and can be corrected" {
   test_db.run(main.main, Migrations.steps[..41], inserts: [rows_before_corrections], () => {
     before = office().get("/shops/1/bundles/1")
     expect before.json_at("declared") == `{"2027-02-27":16}` and not before.contains("corrected_at")
+    expect earlier(before).is_empty()
     expect correct(1, 1, [(saturday, 6)]).contains("corrected_at") and figures(1, "returned") == [6]
+    expect declarations(1, 1) == [`{"2027-02-27":16}`, `{"2027-02-27":6}`]
+  })
+}
+
+test "the database refuses to lose a declaration" {
+  with_server(() => {
+    shop = supplied_shop()
+    bundle = declare(shop, [(sunday, 2)]).int_at("id")
+    expect correct(shop, bundle, [(sunday, 0)]).status() == 200
+
+    expect refusal_of("delete from bundle_line").contains("declaration_is_kept")
+    expect refusal_of("update bundle_line set issue = '2027-02-27'")
+      .contains("bundle_line_is_final")
+    expect refusal_of("update earlier_line set copies = 0").contains("earlier_line_is_final")
+    expect refusal_of("delete from earlier_line").contains("earlier_line_is_kept")
   })
 }
 

@@ -88,7 +88,13 @@ fn race(writes: [Write]) {
     for index, reply in replies {
       if reply.status() is 200..=204 { continue }
 
-      // Only one closing of a week can win.
+      // A count stops a correction, and only one closing of a week can win.
+      if writes[index] is :correct(shop, _) {
+        expect reply.text_at("code") == "already_counted"
+        expect writes.any(write => write is :count(counted, _) and counted == shop)
+        continue
+      }
+
       expect reply.text_at("code") == "already_closed"
       expect writes.count(write => write == writes[index]) > 1
     }

@@ -63,7 +63,7 @@ def check_a_year_of_missed_deliveries():
 
 
 def check_largest_correction():
-    """A full bundle is swapped for one with no issue in common, before a count and after it."""
+    """A full bundle is swapped for one with no issue in common, ten times, and then counted."""
     shop = f"/shops/{new_shop()}"
     earlier = [str(date(2023, 12, 31) - timedelta(days)) for days in range(366)]
     for issue in earlier:
@@ -75,9 +75,12 @@ def check_largest_correction():
         items = listed(f"{shop}/issues")
         return {item["issue"]: item["returned"] for item in items if item["returned"] > 0}
 
-    assert call("PUT", path, {"declared": new}, server=1)["declared"] == new == returned()
-    call("PUT", f"{path}/count", {"counted": new})
-    assert call("PUT", path, {"declared": old})["declared"] == old and returned() == new
+    for turn, declared in enumerate([new, old] * 5):
+        assert call("PUT", path, {"declared": declared}, turn % 2)["declared"] == declared
+        assert returned() == declared
+    counted = call("PUT", f"{path}/count", {"counted": new})
+    assert [item["declared"] for item in counted["earlier"]] == [old, new] * 5
+    assert counted["declared"] == old and returned() == new
 
 
 def check_largest_dispatch():
