@@ -1,6 +1,9 @@
 import keys { KeyChecks }
 import server/scenarios
-import ./scenes { new_shop, office, order, signed_in, test_keys, with_server, withdraw }
+import ./scenes {
+  deliver, dispatch, expect_conflict, on_january_8, tomorrow, new_shop, office, order, signed_in,
+  test_keys, with_server, withdraw,
+}
 
 with scenarios
 with Keys, KeyChecks = test_keys()
@@ -35,5 +38,22 @@ test "a seller pages through their own shop's orders by date" {
     expect kim.get("{path}?after={first.text_at("next")}").json_at("items")
       == `[{"date":"2027-03-14","copies":114}]`
     expect kim.get("/shops/{station}/orders").status() == 404
+  })
+}
+
+test "an order is too late once its issue has been both dispatched and delivered" {
+  today: Str = "2027-01-08"
+  on_january_8([today, tomorrow], (a, b) => {
+    expect dispatch(tomorrow).status() == 200 and order(a, tomorrow, 30).status() == 200
+    for copies in [1, 0] {
+      expect deliver(b, tomorrow, copies).status() == 204
+      for shop in [a, b] {
+        expect_conflict(order(shop, tomorrow, 100), "already_delivered")
+      }
+    }
+
+    expect listed(a) == `[{"date":"2027-01-09","copies":30}]` and listed(b) == "[]"
+    expect withdraw(a, tomorrow).status() == 204
+    expect deliver(b, today, 20).status() == 204 and order(a, today, 5).status() == 200
   })
 }
