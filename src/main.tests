@@ -283,7 +283,12 @@ fn Model.plan(edit self, planning: Planning) {
       }
     }
     :order(shop, issue, some(copies)) => {
-      expect order(shop, dates[issue], copies).status() == 200
+      reply = order(shop, dates[issue], copies)
+      if @gone_out.has(issue) and @shares.has((shop, issue_days[issue])) {
+        return expect_conflict(reply, "already_delivered")
+      }
+
+      expect reply.status() == 200
       @orders[(shop, issue_days[issue])] = copies
     }
     :order(shop, issue, none) => {

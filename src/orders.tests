@@ -1,8 +1,9 @@
 import keys { KeyChecks }
-import server/scenarios
+import tasks
+import server/scenarios { wait }
 import ./scenes {
-  deliver, dispatch, expect_conflict, on_january_8, tomorrow, new_shop, office, order, signed_in,
-  test_keys, with_server, withdraw,
+  deliver, dispatch, plan, expect_conflict, on_january_8, tomorrow, new_shop, office, order,
+  signed_in, test_keys, with_server, withdraw,
 }
 
 with scenarios
@@ -55,5 +56,51 @@ test "an order is too late once its issue has been both dispatched and delivered
     expect listed(a) == `[{"date":"2027-01-09","copies":30}]` and listed(b) == "[]"
     expect withdraw(a, tomorrow).status() == 204
     expect deliver(b, today, 20).status() == 204 and order(a, today, 5).status() == 200
+  })
+}
+
+type Step = dispatch | deliver(Few) | order(Few) | withdraw
+type Few = Int where 0 <= it <= 2
+type Steps = List<Step> where 6 <= it.size <= 12
+
+// This goes by the harm, and not by which orders are refused.
+test "whatever came before, an order that's accepted can be met" (steps: Steps) {
+  set_time_limit(5m)
+  on_january_8([tomorrow], (a, b) => {
+    for step in steps {
+      _ = match step {
+        :dispatch => dispatch(tomorrow)
+        :deliver(copies) => deliver(b, tomorrow, copies)
+        :order(copies) => order(a, tomorrow, copies)
+        :withdraw => withdraw(a, tomorrow)
+      }
+    }
+
+    before = listed(a)
+    is_accepted = order(a, tomorrow, 100).status() == 200
+    _ = dispatch(tomorrow)
+    expect is_accepted == (plan(tomorrow)[0] == 100)
+    expect is_accepted or listed(a) == before
+  })
+}
+
+test "the orders that are read after a delivery are final, even if more were under way" {
+  on_january_8([tomorrow], (a, b) => {
+    expect dispatch(tomorrow).status() == 200
+    (replies, seen) = tasks.all(
+      () => tasks.map_index(12, turn => {
+        wait(20ms * turn)
+        order(a, tomorrow, turn)
+      }),
+      () => {
+        expect deliver(b, tomorrow, 1).status() == 204
+        listed(a)
+      },
+    )
+
+    expect listed(a) == seen
+    for reply in replies {
+      if reply.status() != 200 { expect_conflict(reply, "already_delivered") }
+    }
   })
 }
