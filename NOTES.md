@@ -60,8 +60,9 @@ None.
 - Until it's dispatched, a day's plan has what each shop wants. That goes by the earlier issues of its weekday, as they're now known, and never by that day's own sales.
 - Once it's dispatched, the plan has the fixed shares and bases, whatever changes later. A shop that was added since has 0, with basis `sales`.
 - If the print run is short, firm orders are met in full, and the `sales` shops split the rest in proportion to what they want, rounded down. The copies left over go one each to the largest fractions, and on a tie to the lower shop id. A print run below the firm orders is refused.
-- What's recorded while a dispatch is running may or may not count toward it. The issue's first delivery, or another dispatch of it, waits for it to finish.
+- What's recorded while a dispatch is running may or may not count toward it. The issue's first delivery, an order for it or another dispatch of it waits for it to finish.
 - A print run that's null or left out is all that's wanted, even if that's over 10,000,000.
 - An issue can be dispatched afresh until a copy of it is recorded as delivered, and never after that, even if the delivery is corrected to 0. A delivery of 0 doesn't stop it. Nor does one that was corrected to 0 before there were dispatches, unless it had been billed or passed on, since nothing else recorded it.
 - Drivers may record any number of copies, whatever the share, and bills go by what was recorded.
+- An order that's placed between a dispatch and the first delivery is accepted, but is met only if the issue is dispatched again. After that delivery it's refused, even if the delivery is corrected to 0.
 - Withdrawing an order that isn't there gets 404.

@@ -34,7 +34,7 @@ An account's role is `seller`, `driver`, `depot` or `office`. The office may use
 | `GET /shops`, `GET /shops/:shop` | all | |
 | `PUT /shops/:shop/shut-days` | seller | `{weekdays: ["sunday"], periods: [{from, to}]}`, replacing what was there. Up to 50 periods, and a null `to` is for good |
 | `GET /shops/:shop/shut-days` | all | |
-| `PUT /shops/:shop/orders/:date`, `DELETE` | office | `{copies}` as a firm order, replacing any earlier one. The issue needn't exist yet |
+| `PUT /shops/:shop/orders/:date`, `DELETE` | office | `{copies}` as a firm order, replacing any earlier one. The issue needn't exist yet. Once it's been dispatched and a copy delivered, a `PUT` gets 409 `already_delivered` |
 | `GET /shops/:shop/orders` | all | `{date, copies}`, earliest first |
 | `PUT /issues/:date` | office | `{price}` that shops pay for a copy |
 | `GET /issues` | all | |
@@ -83,7 +83,7 @@ Each proof says that a calculation's answer is right for the figures that it's g
 - A new line never leaves a shop charged for more copies than it has received. A late record can lower what it received or returned, and the next bill then takes back the difference.
 - A shop's totals agree with its transfers and bundles, and with its bills for each issue that has nothing left to bill.
 - A dispatch's shares add up to the lesser of its print run and what was wanted. None is more than was wanted, and one that's marked `order` is met in full.
-- Once a copy of an issue has been recorded as delivered, its dispatch and shares can't be added to, changed or removed.
+- Once a copy of an issue has been recorded as delivered, its dispatch and shares can't be added to, changed or removed. If it has a dispatch, no order for it can then be placed or replaced.
 - A line of a declaration can't be changed, and is removed only if its bundle has the same line in `earlier`. Nothing in `earlier` is changed or removed.
 - No new bundle or correction declares an issue that 100 of its shop's other bundles declare or have in `earlier`, and the admin has no stored token.
 

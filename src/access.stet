@@ -137,6 +137,14 @@ pub fn AtShop.orders_to_place(self) -> sql.Writable<Orders, sql.Everyone> {
   Orders.rows().restrict_to("shop_id = {@shop_id}")
 }
 
+// Whether that day's shares are final. The issue's row is locked, so an order is saved before the
+// first delivery or not at all.
+pub fn AtShop.is_too_late_to_order(self, edit tx: Tx, date: Day) -> Bool {
+  @must_be([:office])
+  tx.one<Bool>("select was_delivered from {Issues.rows()} where date = {date} for share") == true
+    and tx.one<Day>("select issue from {Dispatches.rows()} where issue = {date}") is not none
+}
+
 // ## Issues
 
 pub type Issues {}

@@ -10,6 +10,11 @@ pub type Migrations {}
 const new_is_undelivered: Literal = "(select not was_delivered from issue where date = new.issue)"
 const old_is_undelivered: Literal = "(select not was_delivered from issue where date = old.issue)"
 
+const new_order_is_in_time: Literal = """
+  not exists (select 1 from dispatch where issue = new.date)
+    or not exists (select 1 from issue where date = new.date and was_delivered)
+  """
+
 // At startup the server runs any of these that it hasn't run before. To change a table, add a step
 // at the end, and never edit one that has run.
 pub Migrations is db.Schema {
@@ -381,5 +386,7 @@ pub Migrations is db.Schema {
       message: "One of those issues has been declared in 100 of this shop's bundles already.",
     ),
     db_rules.drop("declarations_are_limited"),
+    db_rules.on_insert("order_is_placed_in_time", "firm_order", new_order_is_in_time),
+    db_rules.on_update("order_is_replaced_in_time", "firm_order", new_order_is_in_time),
   ]
 }

@@ -199,3 +199,13 @@ test "the database refuses any change to a dispatch once a copy has been deliver
       .contains("dispatch_precedes_delivery")
   })
 }
+
+test "the database refuses an order once its issue has been dispatched and delivered" {
+  with_three_shops((a, _, _) => {
+    expect order(a, boxing_day, 5).status() == 200 and dispatch(boxing_day).status() == 200
+    expect deliver(a, boxing_day, 1).status() == 204
+    expect refusal_of("update firm_order set copies = 6").contains("order_is_replaced_in_time")
+    expect refusal_of("insert into firm_order values (2, '2026-12-26', 6)")
+      .contains("order_is_placed_in_time")
+  })
+}

@@ -1,4 +1,5 @@
 // Firm orders, which the office places for a shop. An order's issue needn't exist yet.
+import error
 import json { Json }
 import sql { Row }
 import server/db { Page, Tx }
@@ -17,6 +18,10 @@ data NewOrder is Json { copies: Copies }
 data Order is Json, Row { date: Day, copies: Copies }
 
 fn place_order(at: AtShop, edit tx: Tx, date: Day, new: NewOrder) -> Order {
+  if at.is_too_late_to_order(edit tx, date) {
+    fail error.conflict("that issue has been dispatched and delivered", code: "already_delivered")
+  }
+
   tx.execute("""
     insert into {at.orders_to_place()} (shop_id, date, copies)
     values ({at.shop_id}, {date}, {new.copies})
