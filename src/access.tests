@@ -1,5 +1,6 @@
 import json
 import keys { KeyChecks }
+import tasks
 import server/access_test { Customer }
 import server/request_search
 import server/scenarios { Reply, TestClient, anonymous, wait }
@@ -259,5 +260,44 @@ test "whatever a seller writes, it counts toward a limit that holds up nobody el
 
     depot = signed_in("dee", "depot")
     for _ in 0..200 { expect depot.post(bundles, `{}`).status() == 400 }
+  })
+}
+
+fn time_of(send: fn() -> Reply) -> Duration {
+  began = Clock.monotonic()
+  expect send().status() == 204
+  Clock.monotonic() - began
+}
+
+// A scene's clock passes only while a request waits, as it does for a connection or a lock.
+test "whatever a seller sends many of at once, each is done or refused, and nobody else waits" {
+  set_time_limit(5m)
+  (method, path, body, status) = each(
+    ("POST", "/shops/1/bundles", `{"declared":{"2027-02-27":1,"2027-02-28":1}}`, 201),
+    ("POST", "/shops/1/bundles", `{"declared":{"2027-02-28":1,"2027-01-01":1}}`, 404),
+    ("PUT", "/shops/1/bundles/1", `{"declared":{"2027-02-28":1}}`, 200),
+    ("PUT", "/shops/1/shut-days", `{"weekdays":["sunday"]}`, 200),
+    ("GET", "/shops/1/recommendations", "", 200),
+    ("GET", "/delivery-plans/2027-03-07", "", 200),
+  )
+
+  with_server(() => {
+    (kiosk, station) = (supplied_shop("Kiosk"), supplied_shop("Station"))
+    (kim, driver) = (signed_in("kim", "seller", kiosk), signed_in("dan", "driver"))
+    _ = declare(kiosk, [(saturday, 1)])
+    alone = time_of(() => deliver(station, sunday, 11, by: driver))
+
+    (statuses, amid_flood) = tasks.all(
+      () => tasks.map_index(60, _ => kim.call(method, path, body).status()),
+      () => {
+        wait(alone)
+        time_of(() => deliver(station, sunday, 12, by: driver))
+      },
+    )
+
+    expect amid_flood < alone * 2
+    expect statuses.has(status) and statuses.all(got => got == status or got == 429)
+    saved = statuses.count(got => got == 201)
+    expect kim.get("/shops/{kiosk}/bundles").int_at("items.size") == 1 + saved
   })
 }
