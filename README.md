@@ -56,7 +56,9 @@ An account's role is `seller`, `driver`, `depot` or `office`. The office may use
 
 A mistaken delivery of tomorrow's issue is still accepted, and stops its dispatch for good, even if it's then set to 0. So dispatch an issue before the drivers set out.
 
-Send an `Idempotency-Key` header with a bundle or a transfer, so that a retry within a day isn't recorded twice, and with a correction, so that a late retry can't undo a newer one. A list gives up to 100 `items`, and a `next` to pass as `?after=`. A refusal has an `error`, and may have a `code`. A shop's number of copies or a price can be up to 100,000, and a bundle can mix up to 366 issues. A shop can declare an issue in up to 100 bundles, each counting once however often it's corrected, even if the issue is now only in its `earlier`. After that, only the depot's count or a correction of one of those can add to it. Each copy of the server lets a seller send 120 writes at once and then one every 5 seconds, and answers 429 beyond that.
+Send an `Idempotency-Key` header with a bundle or a transfer, so that a retry within a day isn't recorded twice, and with a correction, so that a late retry can't undo a newer one. A list gives up to 100 `items`, and a `next` to pass as `?after=`. A refusal has an `error`, and may have a `code`. A shop's number of copies or a price can be up to 100,000, and a bundle can mix up to 366 issues. A shop can declare an issue in up to 100 bundles, each counting once however often it's corrected, even if the issue is now only in its `earlier`. After that, only the depot's count or a correction of one of those can add to it.
+
+Each copy of the server lets a seller have 4 requests under way at a time, reads included, and send 120 writes in a burst and then one every 5 seconds. Beyond either limit it answers 429, and saves nothing.
 
 ## What's proved, and what isn't
 
@@ -93,4 +95,4 @@ Each proof says that a calculation's answer is right for the figures that it's g
 - Who may do what, and that nothing a seller is sent depends on another shop's figures, apart from their share of a short print run.
 - Races, retries and crashes, that writes which arrive at once don't deadlock, and that generated requests get no 500.
 - That the issues which were delivered before there were dispatches are found on upgrading.
-- The limit on how fast a seller can write.
+- The limits on a seller's requests, and that a flood of them doesn't hold up another shop's delivery.

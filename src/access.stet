@@ -33,20 +33,28 @@ pub const admin_id = 1
 
 data TokenOwner is Row { id: Int, role: Role }
 
+// A request may hold one of the database's connections while it waits for its shop, so a seller is
+// held to fewer than there are. The newspaper's own people have a million times as many.
+pub const seller_requests_at_once = 4
+
 // The admin's token is a setting. Every other is stored, as its hash.
 pub fn sign_in(request: http.SignInRequest, admin_token: keys.Key) -> auth.SignIn<Text> {
   proof = auth.verify_key("ADMIN_TOKEN", request.bearer(), admin_token) catch e {
     return auth.key_unavailable(e)
   }
 
-  if proof is not none {
-    return auth.by_proof_lookup(proof, _ => :found("{admin_id}", Int(Role.office)))
+  var role = Role.office
+  signed_in = if proof is not none {
+    auth.by_proof_lookup(proof, _ => :found("{admin_id}", Int(role)))
+  } else {
+    auth.by_hash(request.bearer(), hash => {
+      owner = Accounts.whole().find_by_token<TokenOwner>("token_hash", hash) else return :unknown
+      role = owner.role
+      :found("{owner.id}", Int(role))
+    })
   }
 
-  auth.by_hash(request.bearer(), hash => {
-    owner = Accounts.whole().find_by_token<TokenOwner>("token_hash", hash) else return :unknown
-    :found("{owner.id}", Int(owner.role))
-  })
+  signed_in.with_tenant_size(_ => if role == :seller { 1 } else { 1_000_000 })
 }
 
 // A caller who may see the shop in the request's path. Any other gets 404, as if it didn't exist.

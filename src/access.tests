@@ -301,3 +301,18 @@ test "whatever a seller sends many of at once, each is done or refused, and nobo
     expect kim.get("/shops/{kiosk}/bundles").int_at("items.size") == 1 + saved
   })
 }
+
+test "a seller may have four requests at once, and the newspaper's people any number" {
+  with_server(() => {
+    shop = supplied_shop()
+    (kim, depot) = (signed_in("kim", "seller", shop), signed_in("dee", "depot"))
+    (path, body) = ("/shops/{shop}/bundles", `{"declared":{"2027-02-28":1}}`)
+    expect tasks.map_index(5, _ => kim.post(path, body).status()).sorted()
+      == [201, 201, 201, 201, 429]
+    expect kim.post(path, body).status() == 201
+
+    for client in [depot, office()] {
+      expect tasks.map_index(20, _ => client.post(path, body).status()) == [201; 20]
+    }
+  })
+}

@@ -10,6 +10,7 @@ import server/verbs { Verbs }
 import ./access { AtShop }
 import ./ledger
 import ./returns { Contents }
+import ./stock { Change }
 import ./values { Copies, Day, Paging }
 
 pub fn add_routes(edit router: http.Router<Text>) {
@@ -73,10 +74,7 @@ fn declare_bundle(at: AtShop, edit tx: Tx, new: Declaration) -> Created<Bundle> 
     """))
 
   new.must_name_an_issue()
-  for issue, copies in new.declared {
-    ledger.record(edit tx, stocks, at.shop_id, issue, :returns(copies))
-  }
-
+  ledger.record(edit tx, stocks, at.shop_id, stock_changes(Map(), new.declared))
   add_lines(at, edit tx, id, :declared, new.declared)
   Created(show_bundle(at, edit tx, id))
 }
@@ -98,10 +96,7 @@ fn correct_bundle(at: AtShop, edit tx: Tx, id: Int, new: Declaration) -> Bundle 
     """))
 
   if new.declared != before.declared {
-    for issue, copies in returns.corrections(before.declared, new.declared) {
-      ledger.record(edit tx, stocks, at.shop_id, issue, :returns(copies))
-    }
-
+    ledger.record(edit tx, stocks, at.shop_id, stock_changes(before.declared, new.declared))
     tx.execute("delete from {at.bundle_lines()} where bundle_id = {id} and source = 'declared'")
     add_lines(at, edit tx, id, :declared, new.declared)
     keep_declaration(at, edit tx, before, corrected_at)
@@ -133,14 +128,18 @@ fn count_bundle(at: AtShop, edit tx: Tx, id: Int, count: Count) -> Bundle {
   bundles = at.bundles_to_count()
   stocks = at.stocks_to_return(edit tx)
   before = show_bundle(at, edit tx, id)
-  for issue, copies in returns.corrections(before.counted else before.declared, count.counted) {
-    ledger.record(edit tx, stocks, at.shop_id, issue, :returns(copies))
-  }
+  believed = before.counted else before.declared
+  ledger.record(edit tx, stocks, at.shop_id, stock_changes(believed, count.counted))
 
   tx.must_change("update {bundles} set counted_at = clock_timestamp() where id = {id}")
   tx.execute("delete from {at.bundle_lines()} where bundle_id = {id} and source = 'counted'")
   add_lines(at, edit tx, id, :counted, count.counted)
   show_bundle(at, edit tx, id)
+}
+
+fn stock_changes(believed: Contents, found: Contents) -> Map<Day, Change> {
+  corrections = returns.corrections(believed, found)
+  Map.of_pairs(corrections.map((issue, copies) => (issue, Change.returns(copies))))
 }
 
 fn add_lines(at: AtShop, edit tx: Tx, bundle_id: Int, source: Source, contents: Contents) {

@@ -81,7 +81,7 @@ test "the latest count stands, even after one that found nothing" {
     shop = supplied_shop()
     bundle = declare(shop, [(saturday, 5)]).int_at("id")
     expect count(shop, bundle, []).json_at("counted") == `{}`
-    expect figures(shop, "credited") == [0, 0]
+    expect count(shop, bundle, []).status() == 200 and figures(shop, "credited") == [0, 0]
 
     statuses = tasks.map_index(2, _ => count(shop, bundle, [(saturday, 6)]).status())
     expect statuses == [200, 200] and figures(shop, "credited") == [0, 6]

@@ -10,6 +10,7 @@ import server/row
 import server/verbs { Verbs }
 import ./access { AtShop }
 import ./ledger
+import ./stock { Change }
 import ./values { Copies, Day, Paging }
 
 pub fn add_routes(edit router: http.Router<Text>) {
@@ -23,7 +24,8 @@ data Delivery is Json { copies: Copies }
 
 fn record_delivery(at: AtShop, edit tx: Tx, issue: Day, delivery: Delivery) {
   stocks = at.stocks_to_supply(edit tx)
-  ledger.record(edit tx, stocks, at.shop_id, issue, :delivery(delivery.copies))
+  change = Change.delivery(delivery.copies)
+  ledger.record(edit tx, stocks, at.shop_id, Map.of_pairs([(issue, change)]))
 
   // An issue's first copy stops its dispatch for good, so a mistyped date mustn't be saved. The
   // ledger goes first, so that an issue which doesn't exist gets 404.
@@ -42,8 +44,9 @@ fn record_transfer(at: AtShop, edit tx: Tx, new: NewTransfer) -> Created<Transfe
     else fail error.not_found("to_shop_id doesn't name another shop")
 
   stocks = at.stocks_to_transfer(edit tx, to_shop_id)
-  ledger.record(edit tx, stocks, at.shop_id, new.issue, :transfer(-new.copies))
-  ledger.record(edit tx, stocks, to_shop_id, new.issue, :transfer(new.copies))
+  for (shop_id, copies) in [(at.shop_id, -new.copies), (to_shop_id, new.copies)] {
+    ledger.record(edit tx, stocks, shop_id, Map.of_pairs([(new.issue, Change.transfer(copies))]))
+  }
 
   Created(row.required(tx.execute_one<Transfer>("""
     insert into {at.transfers_to_record()} (from_shop_id, to_shop_id, issue, copies)

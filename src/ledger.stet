@@ -14,39 +14,51 @@ pub fn add_routes(edit router: http.Router<Text>) {
   router.query("GET /shops/:shop/issues", list_standings)
 }
 
+data IssueStock is Row { issue: Day, stock: Stock }
+data StoredStock is Row { shop_id: Int, issue: Day, stock: Stock }
+
+// However many issues change, this takes two statements, so that the shop isn't locked for long.
 pub fn record(
   edit tx: Tx,
   stocks: sql.Writable<Stocks, sql.Everyone>,
   shop_id: Int,
-  issue: Day,
-  change: Change,
+  changes: Map<Day, Change>,
 ) {
-  if tx.one<Day>("select date from {access.issues()} where date = {issue}") is none {
-    fail error.new(
-      404,
-      "there's no issue of {issue.year}-{issue.month}-{issue.day}",
-      code: "no_such_issue",
-    )
-  }
+  found = tx.all<IssueStock>("""
+    select date as issue, coalesce(delivered, 0) as delivered,
+      coalesce(transferred, 0) as transferred, coalesce(returned, 0) as returned
+    from {access.issues()} left join {stocks} on shop_id = {shop_id} and stock.issue = issue.date
+    where date in ({changes.keys()})
+    """)
+  before = Map.of(found, item => (item.issue, item.stock))
 
-  before = tx.one<Stock>("select * from {stocks} where shop_id = {shop_id} and issue = {issue}")
-    else Stock()
-  after = before.after(change) catch e {
-    fail error.conflict(
-      "the shop would have passed on {e.short_by} more than it had",
-      code: "not_enough_copies",
-    )
-  }
+  changed = changes.map((issue, change) => {
+    stock = before.get(issue) else fail no_such_issue(issue)
+    after = stock.after(change) catch e {
+      fail error.conflict(
+        "the shop would have passed on {e.short_by} more than it had",
+        code: "not_enough_copies",
+      )
+    }
 
-  tx.execute("""
-    insert into {stocks} (shop_id, issue, delivered, transferred, returned)
-    values ({shop_id}, {issue}, {after.delivered}, {after.transferred}, {after.returned})
-    on conflict (shop_id, issue) do update set
+    StoredStock { shop_id, issue, stock: after }
+  })
+
+  _ = tx.insert_all(stocks, changed, on_conflict: """
+    (shop_id, issue) do update set
       delivered = excluded.delivered,
       transferred = excluded.transferred,
       returned = excluded.returned,
       is_billed = false
     """)
+}
+
+fn no_such_issue(issue: Day) -> error.Error {
+  error.new(
+    404,
+    "there's no issue of {issue.year}-{issue.month}-{issue.day}",
+    code: "no_such_issue",
+  )
 }
 
 data PricedStock is Row { issue: Day, price: Price, stock: Stock }

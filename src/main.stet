@@ -49,7 +49,11 @@ pub fn main() {
     fail config.invalid("ADMIN_TOKEN", "it's under 16 bytes, so it could be guessed")
   }
 
-  http_config = http.Config { max_body: 65_536, staff_role: Int(Role.office) }
+  http_config = http.Config {
+    max_body: 65_536,
+    staff_role: Int(Role.office),
+    calls_per_tenant: access.seller_requests_at_once,
+  }
 
   // Check the settings first, since a migration can't be undone.
   http_config.validate(host)
