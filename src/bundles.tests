@@ -49,6 +49,13 @@ test "a bundle with one bad line is refused whole" {
   })
 }
 
+test "the refusal of an issue that doesn't exist gives its date in full" {
+  with_server(() => {
+    refused = declare(supplied_shop(), [("2020-01-05", 1)])
+    expect refused.status() == 404 and refused.text_at("error") == "there's no issue of 2020-01-05"
+  })
+}
+
 test "a bundle that's sent again with its key is credited once, even if a reply was lost" {
   with_server(() => {
     shop = supplied_shop()

@@ -1,6 +1,8 @@
 import keys { KeyChecks }
 import server/scenarios
-import ./scenes { deliver, set_price, signed_in, sunday, supplied_shop, test_keys, with_server }
+import ./scenes {
+  close_week, office, deliver, set_price, signed_in, sunday, supplied_shop, test_keys, with_server,
+}
 
 with scenarios
 with Keys, KeyChecks = test_keys()
@@ -37,5 +39,19 @@ test "a price can't change while copies are charged at it" {
 
     expect deliver(shop, sunday, 0).status() == 204
     expect set_price(sunday, "2.00").status() == 200
+  })
+}
+
+test "the price of an issue that's been billed can't change, and the refusal says why" {
+  copies = each(10, 0)
+  with_server(() => {
+    shop = supplied_shop()
+    expect close_week(shop, "2027-02-22").status() == 201
+    expect deliver(shop, sunday, copies).status() == 204
+
+    refused = set_price(sunday, "2.00")
+    expect refused.status() == 409 and refused.text_at("error").contains("has been billed")
+    expect office().get("/issues").json_at("items.0.price") == "1.50"
+    expect set_price(sunday, "1.50").status() == 200
   })
 }
