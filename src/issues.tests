@@ -1,7 +1,8 @@
 import keys { KeyChecks }
 import server/scenarios
 import ./scenes {
-  close_week, office, deliver, set_price, signed_in, sunday, supplied_shop, test_keys, with_server,
+  close_week, correct, count, declare, new_shop, saturday, transfer, office, deliver, set_price,
+  signed_in, sunday, supplied_shop, test_keys, with_server,
 }
 
 with scenarios
@@ -53,5 +54,45 @@ test "the price of an issue that's been billed can't change, and the refusal say
     expect refused.status() == 409 and refused.text_at("error").contains("has been billed")
     expect office().get("/issues").json_at("items.0.price") == "1.50"
     expect set_price(sunday, "1.50").status() == 200
+  })
+}
+
+test "whichever write names an issue that doesn't exist, it's told that date" (date: Day) {
+  set_time_limit(5m)
+  with_server(() => {
+    (shop, other, issue) = (supplied_shop(), new_shop(), "{date}")
+    if issue == saturday or issue == sunday { return }
+    bundle = declare(shop, [(sunday, 1)]).int_at("id")
+    lines: List<(Str, Int)> = [(sunday, 1), (issue, 1)]
+    for refused in [
+      deliver(shop, issue, 1),
+      transfer(shop, other, issue, 1),
+      declare(shop, lines),
+      correct(shop, bundle, lines),
+      count(shop, bundle, lines),
+    ] {
+      expect refused.status() == 404 and refused.text_at("error") == "there's no issue of {issue}"
+    }
+  })
+}
+
+test "whatever became of an issue, a new price is taken, or refused for the true reason" {
+  (first, is_closed, last) = (each(0, 5), each(false, true), each(0, 5))
+  with_server(() => {
+    shop = new_shop()
+    _ = set_price(sunday, "1.50")
+    _ = deliver(shop, sunday, first)
+    _ = declare(shop, [(sunday, 2)])
+    if is_closed { _ = close_week(shop, "2027-02-22") }
+    _ = deliver(shop, sunday, last)
+
+    reply = set_price(sunday, "2.00")
+    if is_closed and first > 0 {
+      expect reply.status() == 409 and reply.text_at("error").contains("has been billed")
+    } else if last > 0 {
+      expect reply.status() == 409 and reply.text_at("error").contains("have been charged")
+    } else {
+      expect reply.status() == 200
+    }
   })
 }
