@@ -1,4 +1,5 @@
 // The paper's issues. Each is known by its date, and has the price that shops pay for a copy.
+import error
 import json { Json }
 import sql { Row }
 import server/db { Page, Tx }
@@ -16,10 +17,13 @@ data Pricing is Json { price: Price }
 data Issue is Json, Row { date: Day, price: Price }
 
 fn price_issue(office: Staff<Text>, edit tx: Tx, date: Day, pricing: Pricing) -> Issue {
-  tx.execute("""
+  _ = tx.try_execute("""
     insert into {access.issues_to_price(office)} (date, price) values ({date}, {pricing.price})
     on conflict (date) do update set price = excluded.price
-    """)
+    """) catch error.Error { cause: :foreign_key("at_the_issue_price"), .. } {
+    fail error.conflict("that issue has been billed, so its price can't change")
+  }
+
   Issue { date, price: pricing.price }
 }
 

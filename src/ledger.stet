@@ -53,13 +53,17 @@ pub fn record(
     """)
 }
 
+// An error's sentence can hold numbers, but no date or other text.
 fn no_such_issue(issue: Day) -> error.Error {
+  year: error.Sentence = "{two_digits(issue.year / 100)}{two_digits(issue.year % 100)}"
   error.new(
     404,
-    "there's no issue of {issue.year}-{issue.month}-{issue.day}",
+    "there's no issue of {year}-{two_digits(issue.month)}-{two_digits(issue.day)}",
     code: "no_such_issue",
   )
 }
+
+fn two_digits(number: Int) -> error.Sentence { "{number / 10}{number % 10}" }
 
 data PricedStock is Row { issue: Day, price: Price, stock: Stock }
 
