@@ -15,7 +15,6 @@ pub fn add_routes(edit router: http.Router<Text>) {
 }
 
 data IssueStock is Row { issue: Day, stock: Stock }
-data StoredStock is Row { shop_id: Int, issue: Day, stock: Stock }
 
 // However many issues change, this takes two statements, so that the shop isn't locked for long.
 pub fn record(
@@ -24,28 +23,38 @@ pub fn record(
   shop_id: Int,
   changes: Map<Day, Change>,
 ) {
+  issues = changes.keys()
   found = tx.all<IssueStock>("""
     select date as issue, coalesce(delivered, 0) as delivered,
       coalesce(transferred, 0) as transferred, coalesce(returned, 0) as returned
-    from {access.issues()} left join {stocks} on shop_id = {shop_id} and stock.issue = issue.date
-    where date in ({changes.keys()})
+    from {access.issues()}
+      left join {stocks.where("shop_id = {shop_id} and issue in ({issues})")}
+        on stock.issue = issue.date
+    where date in ({issues})
     """)
   before = Map.of(found, item => (item.issue, item.stock))
 
-  changed = changes.map((issue, change) => {
+  after = changes.map((issue, change) => {
     stock = before.get(issue) else fail no_such_issue(issue)
-    after = stock.after(change) catch e {
+    stock.after(change) catch e {
       fail error.conflict(
         "the shop would have passed on {e.short_by} more than it had",
         code: "not_enough_copies",
       )
     }
-
-    StoredStock { shop_id, issue, stock: after }
   })
 
-  _ = tx.insert_all(stocks, changed, on_conflict: """
-    (shop_id, issue) do update set
+  // On a large paper's table, `insert_all` would make a delivery take three times as long.
+  tx.execute("""
+    insert into {stocks} (shop_id, issue, delivered, transferred, returned)
+    select {shop_id}, issue, delivered, transferred, returned
+    from unnest(
+      {issues}::date[],
+      {after.map(stock => stock.delivered)}::bigint[],
+      {after.map(stock => stock.transferred)}::bigint[],
+      {after.map(stock => stock.returned)}::bigint[]
+    ) changed (issue, delivered, transferred, returned)
+    on conflict (shop_id, issue) do update set
       delivered = excluded.delivered,
       transferred = excluded.transferred,
       returned = excluded.returned,

@@ -37,6 +37,12 @@ pub fn wants_of(
   shops: [PlannedShop],
   date: Day,
 ) -> List<Want> {
+  // Postgres would compile each of these reads and start workers for it, which doubles its time.
+  _ = tx.one<Text>("""
+    select set_config('jit', 'off', true)
+      || set_config('max_parallel_workers_per_gather', '0', true)
+    """)
+
   today = time.date(Clock.now())
   var wants = List<Want>()
   for batch in shops.chunks(shops_per_read) {
