@@ -1,5 +1,5 @@
 #!/bin/sh
-# Runs test/large_paper.py with every day's history, at the sizes in README.md. It takes about 15
+# Runs test/large_paper.py with every day's history, at the sizes in README.md. It takes about 10
 # minutes and 10 GB of disk. Run it from the project's top.
 set -e
 for shops in 2000 13000; do

@@ -22,8 +22,9 @@ def token_of(role, shop=None):
 
 
 def send_bundle(shop, token, server):
+    body = {"declared": dict.fromkeys(ISSUES, 1)}
     try:
-        call("POST", f"/shops/{shop}/bundles", {"declared": dict.fromkeys(ISSUES, 1)}, server, token)
+        call("POST", f"/shops/{shop}/bundles", body, server, token)
         return 201
     except urllib.error.HTTPError as refusal:
         return refusal.code
@@ -40,7 +41,7 @@ def flood(label, senders):
             waits.append(time.monotonic() - began)
 
     statuses = Counter(reply.result() for reply in sent)
-    print(f"{label}: {dict(statuses)}, and the slowest delivery took {max(waits):.2f} s", flush=True)
+    print(f"{label}: {dict(statuses)}, slowest delivery {max(waits):.2f} s", flush=True)
     saved = Counter(shop for (shop, _), reply in zip(senders, sent) if reply.result() == 201)
     for shop in {shop for shop, _ in senders}:
         assert len(listed(f"/shops/{shop}/bundles")) == saved[shop]

@@ -1,5 +1,5 @@
 #!/usr/bin/env python3
-"""Dispatches a paper that has two years of history, alone and amid other work, and prints the times.
+"""Times the dispatch of a paper that has two years of history, alone and amid other work.
 
 A dispatch goes by one weekday, so to load quickly this has only two. slow/large_paper.sh has all.
 """
@@ -31,7 +31,7 @@ def load_history():
 
 
 def send_bundle():
-    """One more shop returns another copy of the issues a week before, which takes it from 19 to 18."""
+    """One more shop returns another copy of last week's issues, which takes it from 19 to 18."""
     shop = len(senders) + 1
     declared = {str(issue - timedelta(7)): 1 for issue in ISSUES}
     call("POST", f"/shops/{shop}/bundles", {"declared": declared}, server=shop % 2)
@@ -62,7 +62,8 @@ def check_two_amid_bundles(label):
         shares = {item["shop_id"]: item["copies"] for item in listed(f"/delivery-plans/{issue}")}
         assert len(shares) == SHOPS and sum(shares.values()) == totals.result()["allotted"]
         for shop, copies in shares.items():
-            assert copies in ([18] if shop in sent_before else [18, 19] if shop in senders else [19])
+            right = [18] if shop in sent_before else [18, 19] if shop in senders else [19]
+            assert copies in right
 
 
 def check_amid_closing():
