@@ -60,6 +60,15 @@ Send an `Idempotency-Key` header with a bundle or a transfer, so that a retry wi
 
 Each copy of the server lets a seller have 4 requests under way at a time, reads included, and send 120 writes in a burst and then one every 5 seconds. Beyond either limit it answers 429, and saves nothing.
 
+## How long a dispatch takes
+
+A dispatch reads every shop's history for that weekday, so its time grows with the shops and the years. It's allowed 10 minutes, and no other request makes it start again. `slow/large_paper.sh` measured these, with a share, a delivery, a return and a bill for each shop's every daily issue of two years. It ran two copies of the server and an untuned Postgres 15 on four shared cores, where times vary by a factor of two.
+
+| Shops | Alone | Two at once, amid a bundle a second | The same, during Wednesday's closing |
+|-|-|-|-|
+| 2,000 | 2 s | 1 to 2 s | 3 s |
+| 13,000 | 9 s | 5 to 10 s | 8 to 9 s |
+
 ## What's proved, and what isn't
 
 **Proved,** of the calculations:
@@ -93,6 +102,7 @@ Each proof says that a calculation's answer is right for the figures that it's g
 - Reading the right rows and saving the answers, which week an issue is billed in, and the closing job. Random sequences of requests and passing days are run against a plain model, which checks each bill's lines, each issue's figures, the weekday quantities, the delivery plans, and each dispatch's totals and shortfalls.
 - That credits and quantities follow a correction, which the model checks too, and that a refused correction changes nothing. That a counted bundle can't be corrected, and that `earlier` shows every declaration in order.
 - Who may do what, and that nothing a seller is sent depends on another shop's figures, apart from their share of a short print run.
+- That a dispatch takes in the oldest issues, and finishes at its first try amid other work. That a delivery which is dated too far ahead is refused, and that an order which is accepted can still be met.
 - Races, retries and crashes, that writes which arrive at once don't deadlock, and that generated requests get no 500.
 - That the issues which were delivered before there were dispatches are found on upgrading.
 - The limits on a seller's requests, and that a flood of them doesn't hold up another shop's delivery.
