@@ -1,6 +1,6 @@
 # Unsold Newspaper Credits
 
-A newspaper's circulation service, as an HTTP API on Postgres. Drivers record deliveries and transfers, sellers declare bundles of unsold copies and can correct them, and the depot counts some of them. The service credits returns by issue, closes each shop's weekly bill, and recommends its deliveries by weekday. The office dispatches each issue, which shares out its print run by those quantities, shut days and firm orders. NOTES.md has the rules and the open questions.
+A newspaper's circulation service, as an HTTP API on Postgres. Drivers record deliveries and transfers, sellers declare bundles of unsold copies and can correct them, and the depot counts some of them. The service credits returns by issue, closes each shop's weekly bill, and recommends its deliveries by weekday. The office dispatches each issue, which shares out its print run by those quantities, shut days and firm orders. NOTES.md has the rules.
 
 ## Running it
 
@@ -34,7 +34,7 @@ An account's role is `seller`, `driver`, `depot` or `office`. The office may use
 | `GET /shops`, `GET /shops/:shop` | all | |
 | `PUT /shops/:shop/shut-days` | seller | `{weekdays: ["sunday"], periods: [{from, to}]}`, replacing what was there. Up to 50 periods, and a null `to` is for good |
 | `GET /shops/:shop/shut-days` | all | |
-| `PUT /shops/:shop/orders/:date`, `DELETE` | office | `{copies}` as a firm order, replacing any earlier one. The issue needn't exist yet. Once it's been dispatched and a copy delivered, a `PUT` gets 409 `already_delivered` |
+| `PUT /shops/:shop/orders/:date`, `DELETE` | office | `{copies}` as a firm order, replacing any earlier one. The issue needn't exist yet |
 | `GET /shops/:shop/orders` | all | `{date, copies}`, earliest first |
 | `PUT /issues/:date` | office | `{price}` that shops pay for a copy |
 | `GET /issues` | all | |
@@ -54,7 +54,7 @@ An account's role is `seller`, `driver`, `depot` or `office`. The office may use
 | `GET /dispatches/:issue` | driver, depot | `{issue, print_run, wanted, allotted, spare}` |
 | `GET /dispatches/:issue/shortfalls` | driver, depot | `{shop_id, name, copies, delivered}` for each shop that was delivered less than its share |
 
-A mistaken delivery of tomorrow's issue is still accepted, and stops its dispatch for good, even if it's then set to 0. So dispatch an issue before the drivers set out.
+An issue can be dispatched afresh until a copy of it is recorded as delivered. A firm order that's placed after a dispatch is met only if the issue is dispatched again. After that first copy, a dispatch gets 409 `already_delivered`, and so does an order if the issue has been dispatched. That's for good, even if the delivery was a mistake and is then set to 0, so dispatch an issue before the drivers set out.
 
 Send an `Idempotency-Key` header with a bundle or a transfer, so that a retry within a day isn't recorded twice, and with a correction, so that a late retry can't undo a newer one. A list gives up to 100 `items`, and a `next` to pass as `?after=`. A refusal has an `error`, and may have a `code`. A shop's number of copies or a price can be up to 100,000, and a bundle can mix up to 366 issues. A shop can declare an issue in up to 100 bundles, each counting once however often it's corrected, even if the issue is now only in its `earlier`. After that, only the depot's count or a correction of one of those can add to it.
 
