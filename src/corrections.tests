@@ -4,9 +4,9 @@ import tasks
 import server/scenarios { Reply, day, move_clock, wait }
 import server/test_db
 import ./scenes {
-  bill, declarations, earlier, dispatch, expect_conflict, on_january_8, plan, tomorrow, boxing_day,
-  close_week, correct, count, declare, deliver, figures, new_shop, office, quantity, set_price,
-  signed_in, test_keys, with_server,
+  bill, boxing_day, close_week, correct, count, declarations, declare, deliver, dispatch, earlier,
+  expect_conflict, figures, new_shop, office, on_january_8, plan, quantity, set_price, signed_in,
+  test_keys, tomorrow, with_server,
 }
 
 with scenarios

@@ -5,9 +5,9 @@ import server/scenarios
 import server/test_db
 import ./main
 import ./scenes {
-  close_week, correct, declarations, earlier, declare, deliver, figures, office, boxing_day,
-  dispatch, order, week_after, with_three_shops, new_shop, saturday, set_price, sunday,
-  supplied_shop, test_keys, transfer, with_server,
+  boxing_day, close_week, correct, declarations, declare, deliver, dispatch, earlier, figures,
+  new_shop, office, order, saturday, set_price, sunday, supplied_shop, test_keys, transfer,
+  week_after, with_server, with_three_shops,
 }
 
 with scenarios

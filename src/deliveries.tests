@@ -3,8 +3,8 @@ import keys { KeyChecks }
 import tasks
 import server/scenarios { Reply, TestClient, day, kill, move_clock, start }
 import ./scenes {
-  deliver, dispatch, on_january_8, tomorrow, figures, office, signed_in, sunday, supplied_shop,
-  test_keys, transfer, with_server,
+  deliver, dispatch, figures, office, on_january_8, signed_in, sunday, supplied_shop, test_keys,
+  tomorrow, transfer, with_server,
 }
 
 with scenarios

@@ -5,9 +5,9 @@ import server/test_db
 import ./database
 import ./main
 import ./scenes {
-  close_week, correct, days_after, on_january_8, tomorrow, bases, boxing_day, deadlock, transfer,
-  count, declare, deliver, dispatch, new_shop, office, order, plan, set_price, shut, signed_in,
-  test_keys, week_after, with_server, with_three_shops, withdraw,
+  bases, boxing_day, close_week, correct, count, days_after, deadlock, declare, deliver, dispatch,
+  new_shop, office, on_january_8, order, plan, set_price, shut, signed_in, test_keys, tomorrow,
+  transfer, week_after, with_server, with_three_shops, withdraw,
 }
 
 with scenarios

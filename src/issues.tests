@@ -1,8 +1,8 @@
 import keys { KeyChecks }
 import server/scenarios
 import ./scenes {
-  close_week, correct, count, declare, new_shop, saturday, transfer, office, deliver, set_price,
-  signed_in, sunday, supplied_shop, test_keys, with_server,
+  close_week, correct, count, declare, deliver, new_shop, office, saturday, set_price, signed_in,
+  sunday, supplied_shop, test_keys, transfer, with_server,
 }
 
 with scenarios

@@ -2,7 +2,7 @@ import keys { KeyChecks }
 import tasks
 import server/scenarios { Reply, checkpoint }
 import ./scenes {
-  close_week, correct, count, deadlock, declare, deliver, figures, new_shop, set_price, saturday,
+  close_week, correct, count, deadlock, declare, deliver, figures, new_shop, saturday, set_price,
   sunday, supplied_shop, test_keys, transfer, with_server,
 }
 

@@ -4,9 +4,9 @@ import json { Json }
 import keys { KeyChecks }
 import server/scenarios { Reply, becomes_true, day, move_clock, wait }
 import ./scenes {
-  contents_json, declarations, expect_conflict, days_after, dispatch, order, shut, withdraw, bill,
-  close_week, correct, count, declare, deliver, new_shop, office, set_price, sunday, supplied_shop,
-  test_keys, transfer, with_server,
+  bill, close_week, contents_json, correct, count, days_after, declarations, declare, deliver,
+  dispatch, expect_conflict, new_shop, office, order, set_price, shut, sunday, supplied_shop,
+  test_keys, transfer, with_server, withdraw,
 }
 
 with scenarios

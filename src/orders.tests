@@ -2,8 +2,8 @@ import keys { KeyChecks }
 import tasks
 import server/scenarios { wait }
 import ./scenes {
-  deliver, dispatch, plan, expect_conflict, on_january_8, tomorrow, new_shop, office, order,
-  signed_in, test_keys, with_server, withdraw,
+  deliver, dispatch, expect_conflict, new_shop, office, on_january_8, order, plan, signed_in,
+  test_keys, tomorrow, with_server, withdraw,
 }
 
 with scenarios

@@ -1,9 +1,9 @@
 import keys { KeyChecks }
 import server/scenarios { day, move_clock }
 import ./scenes {
-  bases, boxing_day, close_week, dispatch, order, plan, quantity, shut, week_after,
-  with_three_shops, withdraw, count, declare, deliver, new_shop, office, saturday, set_price,
-  signed_in, sunday, supplied_shop, test_keys, transfer, with_server,
+  bases, boxing_day, close_week, count, declare, deliver, dispatch, new_shop, office, order, plan,
+  quantity, saturday, set_price, shut, signed_in, sunday, supplied_shop, test_keys, transfer,
+  week_after, with_server, with_three_shops, withdraw,
 }
 
 with scenarios
