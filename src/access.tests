@@ -6,8 +6,9 @@ import server/request_search
 import server/scenarios { Reply, TestClient, anonymous, wait }
 import server/two_worlds
 import ./scenes {
-  close_week, correct, count, declare, deliver, dispatch, new_shop, office, order, saturday,
-  set_price, shut, signed_in, sunday, supplied_shop, test_keys, transfer, with_server,
+  close_week, correct, count, declare, deliver, dispatch, last_week, new_shop, office, order,
+  saturday, set_price, shut, signed_in, sunday, supplied_shop, test_keys, today, tomorrow, transfer,
+  with_server,
 }
 
 with scenarios
@@ -27,8 +28,8 @@ test "each role does its own work, and the office may do anyone's" {
       signed_in(role.name, role.name, if role == :seller { shop } else { none })
     })
 
-    moved = `{"to_shop_id":2,"issue":"2027-02-28","copies":1}`
-    declared = `{"declared":{"2027-02-28":1}}`
+    moved = `{"to_shop_id":2,"issue":"2027-01-03","copies":1}`
+    declared = `{"declared":{"2027-01-03":1}}`
     expect let_in(all, "POST", "/shops", `{"name":"Pier","starting_copies":5}`) == "office"
     expect let_in(all, "PUT", "/shops/1/shut-days", `{}`) == "seller office"
     expect let_in(all, "PUT", "/shops/1/orders/{sunday}", `{"copies":9}`) == "office"
@@ -42,13 +43,13 @@ test "each role does its own work, and the office may do anyone's" {
     expect let_in(all, "PUT", "/shops/1/bundles/1", declared) == "seller depot office"
     expect let_in(all, "PUT", "/shops/1/bundles/1/count", `{"counted":{}}`) == "depot office"
     expect let_in(all, "GET", "/shops/1/issues") == "seller office"
-    expect let_in(all, "POST", "/shops/1/bills", `{"week":"2027-02-22"}`) == "office"
+    expect let_in(all, "POST", "/shops/1/bills", `{"week":"2026-12-28"}`) == "office"
     expect let_in(all, "GET", "/shops/1/bills") == "seller office"
-    expect let_in(all, "GET", "/shops/1/bills/2027-02-22") == "seller office"
-    expect let_in(all, "PUT", "/issues/2027-03-01", `{"price":1}`) == "office"
-    expect let_in(all, "PUT", "/dispatches/2027-03-01", `{}`) == "office"
-    expect let_in(all, "GET", "/dispatches/2027-03-01") == "driver depot office"
-    expect let_in(all, "GET", "/dispatches/2027-03-01/shortfalls") == "driver depot office"
+    expect let_in(all, "GET", "/shops/1/bills/2026-12-28") == "seller office"
+    expect let_in(all, "PUT", "/issues/{today}", `{"price":1}`) == "office"
+    expect let_in(all, "PUT", "/dispatches/{today}", `{}`) == "office"
+    expect let_in(all, "GET", "/dispatches/{today}") == "driver depot office"
+    expect let_in(all, "GET", "/dispatches/{today}/shortfalls") == "driver depot office"
     expect let_in(all, "POST", "/accounts", `{"name":"new","role":"office"}`) == "office"
     expect let_in(all, "POST", "/accounts/6/token") == "office"
     expect let_in(all, "GET", "/accounts") == "office"
@@ -69,17 +70,21 @@ fn set_up_shop(name: Str) -> Customer {
   seller = signed_in(name, "seller", shop)
   for role in ["driver", "depot", "office"] { _ = signed_in(role, role) }
   _ = transfer(shop, supplied_shop("{name}'s neighbor"), sunday, 1)
-  declared = seller.post("/shops/{shop}/bundles", `{"declared":{"2027-02-27":3,"2027-02-28":2}}`)
+  declared = seller.post("/shops/{shop}/bundles", `{"declared":{"2027-01-02":3,"2027-01-03":2}}`)
   _ = correct(shop, declared.int_at("id"), [(saturday, 4), (sunday, 2)], by: seller)
   _ = count(shop, declared.int_at("id"), [(saturday, 3), (sunday, 1)])
-  _ = close_week(shop, "2027-02-22")
-  days = `{"weekdays":["monday"],"periods":[{"from":"2027-03-02","to":"2027-03-03"}]}`
+
+  // This one stays uncounted, so that a generated request can correct it.
+  _ = correct(shop, declare(shop, [(sunday, 1)]).int_at("id"), [(sunday, 2)], by: seller)
+
+  _ = close_week(shop, last_week)
+  days = `{"weekdays":["monday"],"periods":[{"from":"2027-01-12","to":"2027-01-13"}]}`
   _ = seller.put("/shops/{shop}/shut-days", days)
-  _ = order(shop, "2027-03-06", 4)
-  _ = set_price("2027-03-06", "0.80")
-  _ = dispatch("2027-03-06")
-  _ = seller.get("/shops/{shop}/bills/2027-02-22")
-  _ = seller.get("/delivery-plans/2027-03-07")
+  _ = order(shop, "2027-01-09", 4)
+  _ = set_price("2027-01-09", "0.80")
+  _ = dispatch("2027-01-09")
+  _ = seller.get("/shops/{shop}/bills/2026-12-28")
+  _ = seller.get("/delivery-plans/2027-01-10")
   Customer {
     people: [seller],
     staff: [office()],
@@ -136,8 +141,8 @@ test "a seller who pages through their issues gets their own shop's rows alone" 
     // The shops share some dates and not others. Each row's copies name its shop and its date.
     for (shop, days) in [(kiosk, [11, 13, 14, 16]), (station, [10, 13, 15, 17])] {
       for day in days {
-        _ = set_price("2027-02-{day}", "0.80")
-        expect deliver(shop, "2027-02-{day}", shop * 100 + day).status() == 204
+        _ = set_price("2026-12-{day}", "0.80")
+        expect deliver(shop, "2026-12-{day}", shop * 100 + day).status() == 204
       }
     }
 
@@ -160,35 +165,35 @@ test "nothing that a seller is sent depends on another shop's figures" {
     (kiosk, station, pier) = (supplied_shop("Kiosk"), supplied_shop("Station"), new_shop("Pier"))
     (kim, sam) = (signed_in("kim", "seller", kiosk), signed_in("sam", "seller", station))
     expect transfer(station, kiosk, sunday, 1).status() == 201
-    _ = set_price("2027-02-20", "0.80")
+    _ = set_price("2026-12-26", "0.80")
 
     _ = worlds.secretly_either(
       owner: kim,
       outsiders: [sam, anonymous()],
-      () => trade(kiosk, pier, sunday, 30, "2027-02-22"),
-      () => trade(kiosk, pier, "2027-02-20", 70, "2027-02-15"),
+      () => trade(kiosk, pier, sunday, 30, "2026-12-28"),
+      () => trade(kiosk, pier, "2026-12-26", 70, "2026-12-21"),
     )
 
-    expect sam.post("/shops/{station}/bundles", `{"declared":{"2027-02-28":4}}`).status() == 201
-    expect close_week(station, "2027-02-22").status() == 201
+    expect sam.post("/shops/{station}/bundles", `{"declared":{"2027-01-03":4}}`).status() == 201
+    expect close_week(station, last_week).status() == 201
 
     // There's enough for everyone, since a share of a short print run does depend on the others.
-    _ = set_price("2027-03-13", "0.80")
-    expect dispatch("2027-03-13").status() == 200
-    worlds.also_get(["/delivery-plans/2027-03-13", "/dispatches/2027-03-13"])
-    worlds.also_get(["/dispatches/2027-03-13/shortfalls"])
+    _ = set_price("2027-01-16", "0.80")
+    expect dispatch("2027-01-16").status() == 200
+    worlds.also_get(["/delivery-plans/2027-01-16", "/dispatches/2027-01-16"])
+    worlds.also_get(["/dispatches/2027-01-16/shortfalls"])
 
     for shop in [kiosk, station] {
       for list in ["issues", "transfers", "bundles", "bills", "orders"] {
         worlds.also_get(["/shops/{shop}/{list}?limit=1", "/shops/{shop}/{list}?limit=2"])
       }
 
-      worlds.also_get(["/shops/{shop}/bills/2027-02-15", "/shops/{shop}/bills/2027-02-22"])
+      worlds.also_get(["/shops/{shop}/bills/2026-12-21", "/shops/{shop}/bills/2026-12-28"])
       worlds.also_get(["/shops/{shop}/bundles/1", "/shops/{shop}/recommendations"])
       worlds.also_get(["/shops/{shop}/shut-days"])
     }
 
-    worlds.also_get(["/delivery-plans/2027-03-06", "/delivery-plans/2027-03-07?limit=1"])
+    worlds.also_get(["/delivery-plans/2027-01-09", "/delivery-plans/2027-01-10?limit=1"])
   })
 }
 
@@ -199,7 +204,7 @@ fn trade(shop: Int, neighbor: Int, issue: Str, copies: Int, week: Str) -> Reply 
   bundle = declare(shop, [(issue, copies / 2), (saturday, copies % 3)]).int_at("id")
   expect correct(shop, bundle, [(issue, copies / 3), (saturday, copies % 3)]).status() == 200
   expect count(shop, bundle, [(issue, copies / 5)]).status() == 200
-  for date in ["2027-03-06", "2027-03-13"] { expect order(shop, date, copies).status() == 200 }
+  for date in ["2027-01-09", "2027-01-16"] { expect order(shop, date, copies).status() == 200 }
   expect shut(shop, periods: [(week, none)]).status() == 200
   close_week(shop, week)
 }
@@ -225,7 +230,7 @@ test "a seller who keeps sending refused bundles is made to wait" {
   with_server(() => {
     shop = supplied_shop()
     seller = signed_in("sam", "seller", shop)
-    body = `{"declared":{"2027-02-28":1,"2027-01-01":1}}`
+    body = `{"declared":{"2027-01-03":1,"2027-01-01":1}}`
     _ = use_up_limit(_ => seller.post("/shops/{shop}/bundles", body), _ => 404)
   })
 }
@@ -233,19 +238,19 @@ test "a seller who keeps sending refused bundles is made to wait" {
 test "whatever a seller writes, it counts toward a limit that holds up nobody else" {
   set_time_limit(5m)
   (method, path, body, status) = each(
-    ("POST", "/shops/1/bundles", `{"declared":{"2027-02-28":1,"2027-03-02":1}}`, 400),
+    ("POST", "/shops/1/bundles", `{"declared":{"2027-01-03":1,"2027-01-09":1}}`, 400),
     ("POST", "/shops/1/bundles", `{}`, 400),
-    ("PUT", "/shops/1/bundles/1", `{"declared":{"2027-02-28":1}}`, 200),
+    ("PUT", "/shops/1/bundles/1", `{"declared":{"2027-01-03":1}}`, 200),
     ("PUT", "/shops/1/shut-days", `{"weekdays":["sunday"]}`, 200),
-    ("POST", "/shops/2/bundles", `{"declared":{"2027-02-28":1}}`, 404),
-    ("PUT", "/shops/1/deliveries/2027-02-28", `{"copies":1}`, 403),
+    ("POST", "/shops/2/bundles", `{"declared":{"2027-01-03":1}}`, 404),
+    ("PUT", "/shops/1/deliveries/2027-01-03", `{"copies":1}`, 403),
   )
 
   with_server(() => {
     (kiosk, station) = (supplied_shop("Kiosk"), supplied_shop("Station"))
     (kim, sam) = (signed_in("kim", "seller", kiosk), signed_in("sam", "seller", station))
-    (bundles, bundle) = ("/shops/{kiosk}/bundles", `{"declared":{"2027-02-27":1}}`)
-    _ = set_price("2027-03-02", "0.80")
+    (bundles, bundle) = ("/shops/{kiosk}/bundles", `{"declared":{"2027-01-02":1}}`)
+    _ = set_price(tomorrow, "0.80")
 
     sent = use_up_limit(
       turn => if turn % 2 == 0 { kim.post(bundles, bundle) } else { kim.call(method, path, body) },
@@ -273,12 +278,12 @@ fn time_of(send: fn() -> Reply) -> Duration {
 test "whatever a seller sends many of at once, each is done or refused, and nobody else waits" {
   set_time_limit(5m)
   (method, path, body, status) = each(
-    ("POST", "/shops/1/bundles", `{"declared":{"2027-02-27":1,"2027-02-28":1}}`, 201),
-    ("POST", "/shops/1/bundles", `{"declared":{"2027-02-28":1,"2027-01-01":1}}`, 404),
-    ("PUT", "/shops/1/bundles/1", `{"declared":{"2027-02-28":1}}`, 200),
+    ("POST", "/shops/1/bundles", `{"declared":{"2027-01-02":1,"2027-01-03":1}}`, 201),
+    ("POST", "/shops/1/bundles", `{"declared":{"2027-01-03":1,"2027-01-01":1}}`, 404),
+    ("PUT", "/shops/1/bundles/1", `{"declared":{"2027-01-03":1}}`, 200),
     ("PUT", "/shops/1/shut-days", `{"weekdays":["sunday"]}`, 200),
     ("GET", "/shops/1/recommendations", "", 200),
-    ("GET", "/delivery-plans/2027-03-07", "", 200),
+    ("GET", "/delivery-plans/2027-01-10", "", 200),
   )
 
   with_server(() => {
@@ -306,7 +311,7 @@ test "a seller may have four requests at once, and the newspaper's people any nu
   with_server(() => {
     shop = supplied_shop()
     (kim, depot) = (signed_in("kim", "seller", shop), signed_in("dee", "depot"))
-    (path, body) = ("/shops/{shop}/bundles", `{"declared":{"2027-02-28":1}}`)
+    (path, body) = ("/shops/{shop}/bundles", `{"declared":{"2027-01-03":1}}`)
     expect tasks.map_index(5, _ => kim.post(path, body).status()).sorted()
       == [201, 201, 201, 201, 429]
     expect kim.post(path, body).status() == 201

@@ -1,28 +1,25 @@
 import keys { KeyChecks }
 import tasks
-import server/scenarios { becomes_true, consistently, day, kill, move_clock, start }
+import server/scenarios { becomes_true, consistently, kill, start }
 import ./scenes {
-  bill, close_week, count, declare, deliver, office, saturday, set_price, signed_in, sunday,
-  supplied_shop, test_keys, transfer, with_server,
+  bill, close_week, count, declare, deliver, last_week, move_clock_to, office, saturday, set_price,
+  signed_in, sunday, supplied_shop, test_keys, this_week, transfer, with_server,
 }
 
 with scenarios
 with Keys, KeyChecks = test_keys()
 
-const last_week: Str = "2027-02-22"
-const this_week: Str = "2027-03-01"
-
 test "a bill charges its week's issues, less their returns" {
   with_server(() => {
     shop = supplied_shop()
     _ = declare(shop, [(saturday, 5), (sunday, 2)])
-    _ = set_price("2027-03-01", "0.90")
-    _ = deliver(shop, "2027-03-01", 30)
+    _ = set_price("2027-01-04", "0.90")
+    _ = deliver(shop, "2027-01-04", 30)
 
     closed = close_week(shop, last_week)
     expect closed.json_at("total") == "24.00" and closed.int_at("lines.size") == 2
     expect closed.json_at("lines.1")
-      == `{"issue":"2027-02-28","price":1.50,"charged":10,"credited":2,"amount":12.00}`
+      == `{"issue":"2027-01-03","price":1.50,"charged":10,"credited":2,"amount":12.00}`
 
     seller = signed_in("sam", "seller", shop)
     expect seller.get("/shops/{shop}/bills").json_at("items.0.total") == "24.00"
@@ -33,14 +30,14 @@ test "a late return goes on the next bill, at the price that was charged" {
   with_server(() => {
     shop = supplied_shop()
     closed = close_week(shop, last_week)
-    move_clock(day * 7)
-    _ = set_price("2027-03-07", "2.00")
-    _ = deliver(shop, "2027-03-07", 10)
-    _ = declare(shop, [(sunday, 4), ("2027-03-07", 1)])
+    move_clock_to("2027-01-11")
+    _ = set_price("2027-01-10", "2.00")
+    _ = deliver(shop, "2027-01-10", 10)
+    _ = declare(shop, [(sunday, 4), ("2027-01-10", 1)])
 
     next = close_week(shop, this_week)
     expect next.json_at("lines.0")
-      == `{"issue":"2027-02-28","price":1.50,"charged":0,"credited":4,"amount":-6.00}`
+      == `{"issue":"2027-01-03","price":1.50,"charged":0,"credited":4,"amount":-6.00}`
     expect next.json_at("total") == "12.00"
     expect bill(shop, last_week).body == closed.body
   })
@@ -51,15 +48,15 @@ test "a late count or transfer takes credit back on the next bill" {
     (kiosk, station) = (supplied_shop("Kiosk"), supplied_shop("Station"))
     bundle = declare(kiosk, [(saturday, 5), (sunday, 8)]).int_at("id")
     closed = close_week(kiosk, last_week)
-    move_clock(day * 7)
+    move_clock_to("2027-01-11")
     _ = count(kiosk, bundle, [(saturday, 3), (sunday, 8)])
     _ = transfer(kiosk, station, sunday, 6)
 
     next = close_week(kiosk, this_week)
     expect next.json_at("lines.0")
-      == `{"issue":"2027-02-27","price":0.80,"charged":0,"credited":-2,"amount":1.60}`
+      == `{"issue":"2027-01-02","price":0.80,"charged":0,"credited":-2,"amount":1.60}`
     expect next.json_at("lines.1")
-      == `{"issue":"2027-02-28","price":1.50,"charged":-6,"credited":-4,"amount":-3.00}`
+      == `{"issue":"2027-01-03","price":1.50,"charged":-6,"credited":-4,"amount":-3.00}`
     expect bill(kiosk, last_week).body == closed.body
   })
 }
@@ -79,7 +76,7 @@ test "only a week that's over and still open can be closed" {
     expect close_week(shop, saturday).status() == 400
     expect close_week(shop, this_week).text_at("code") == "not_over"
     expect close_week(shop, last_week).status() == 201
-    expect close_week(shop, "2027-02-15").text_at("code") == "already_closed"
+    expect close_week(shop, "2026-12-21").text_at("code") == "already_closed"
     expect office().get("/shops/{shop}/bills").int_at("items.size") == 1
   })
 }
@@ -92,7 +89,7 @@ test "a return that races two closings is credited on exactly one bill" {
     })
 
     expect replies.map(reply => reply.status()).sorted() == [201, 201, 409]
-    move_clock(day * 7)
+    move_clock_to("2027-01-11")
     totals = (bill(shop, last_week).json_at("total"), close_week(shop, this_week).json_at("total"))
     expect totals is ("25.00", "0.00") | ("31.00", "-6.00")
   })
@@ -103,15 +100,15 @@ fn bill_count(shop: Int) -> Int { office().get("/shops/{shop}/bills").int_at("it
 test "a week closes by itself as the next Wednesday begins, unless the office has closed it" {
   with_server(() => {
     (kiosk, station) = (supplied_shop("Kiosk"), supplied_shop("Station"))
-    move_clock(day * 8 + 14h)  // 23:00 on Tuesday
+    move_clock_to("2027-01-12", 23h)
     early = close_week(kiosk, this_week)
     expect consistently(5s, () => bill_count(station) == 0)
 
-    move_clock(1h)
+    move_clock_to("2027-01-13", 0h)
     expect becomes_true(1m, () => bill_count(station) == 1)
     expect bill(station, this_week).json_at("total") == "31.00"
 
-    move_clock(day * 7)
+    move_clock_to("2027-01-20", 0h)
     expect becomes_true(1m, () => bill_count(kiosk) == 2)
     expect bill(kiosk, this_week).body == early.body
   })
@@ -120,15 +117,15 @@ test "a week closes by itself as the next Wednesday begins, unless the office ha
 test "each week that fell due during an outage gets its own bill" {
   with_server(() => {
     shop = supplied_shop()
-    _ = set_price("2027-03-08", "1.00")
-    move_clock(day * 6)
-    expect deliver(shop, "2027-03-08", 7).status() == 204
+    _ = set_price("2027-01-11", "1.00")
+    move_clock_to("2027-01-10")
+    expect deliver(shop, "2027-01-11", 7).status() == 204
     kill()
-    move_clock(day * 18)
+    move_clock_to("2027-01-28")
     start([])
 
     expect becomes_true(1m, () => bill_count(shop) == 3)
-    totals = [this_week, "2027-03-08", "2027-03-15"].map(week => bill(shop, week).json_at("total"))
+    totals = [this_week, "2027-01-11", "2027-01-18"].map(week => bill(shop, week).json_at("total"))
     expect totals == ["31.00", "7.00", "0.00"]
   })
 }

@@ -4,8 +4,8 @@ import tasks
 import server/scenarios
 import server/test_db
 import ./scenes {
-  count, declare, deliver, figures, office, saturday, set_price, signed_in, sunday, supplied_shop,
-  test_keys, transfer, with_server,
+  correct, count, declare, deliver, figures, new_shop, office, saturday, set_price, signed_in,
+  sunday, supplied_shop, test_keys, today, tomorrow, transfer, with_server,
 }
 
 with scenarios
@@ -15,8 +15,8 @@ test "a mixed bundle is credited issue by issue" {
   with_server(() => {
     shop = supplied_shop()
     seller = signed_in("sam", "seller", shop)
-    sent = seller.post("/shops/{shop}/bundles", `{"declared":{"2027-02-28":2,"2027-02-27":5}}`)
-    expect sent.json_at("declared") == `{"2027-02-27":5,"2027-02-28":2}`
+    sent = seller.post("/shops/{shop}/bundles", `{"declared":{"2027-01-03":2,"2027-01-02":5}}`)
+    expect sent.json_at("declared") == `{"2027-01-02":5,"2027-01-03":2}`
     expect seller.get("/shops/{shop}/bundles/{sent.int_at("id")}").body == sent.body
     expect seller.get("/shops/{shop}/bundles").int_at("items.0.id") == sent.int_at("id")
     expect figures(shop, "credited") == [2, 5] and figures(shop, "sold") == [8, 15]
@@ -37,7 +37,7 @@ test "bundles and a transfer that arrive at once leave no more credited than was
 
 test "a bundle with one bad line is refused whole" {
   with_server(() => {
-    (shop, tomorrow) = (supplied_shop(), "2027-03-02")
+    shop = supplied_shop()
     _ = set_price(tomorrow, "0.80")
     expect declare(shop, [(saturday, 1), ("2027-01-01", 1)]).text_at("code") == "no_such_issue"
     expect declare(shop, [(saturday, 1), (tomorrow, 1)]).text_at("code") == "future_issue"
@@ -46,6 +46,16 @@ test "a bundle with one bad line is refused whole" {
     expect declare(shop, []).status() == 400
     expect figures(shop, "returned") == [0, 0]
     expect office().get("/shops/{shop}/bundles").int_at("items.size") == 0
+  })
+}
+
+test "today's issue can come back today" {
+  with_server(() => {
+    shop = new_shop()
+    _ = set_price(today, "0.80")
+    bundle = declare(shop, [(today, 1)]).int_at("id")
+    expect correct(shop, bundle, [(today, 2)]).status() == 200
+    expect count(shop, bundle, [(today, 3)]).status() == 200 and figures(shop, "returned") == [3]
   })
 }
 
@@ -61,7 +71,7 @@ test "a bundle that's sent again with its key is credited once, even if a reply 
     shop = supplied_shop()
     request = office()
       .with_header("idempotency-key", "bundle-1")
-      .new_request("POST", "/shops/{shop}/bundles", `{"declared":{"2027-02-28":2}}`)
+      .new_request("POST", "/shops/{shop}/bundles", `{"declared":{"2027-01-03":2}}`)
     _ = simulate(only: [:lost_reply], () => request.send())
     expect request.send().status() == 201
     expect figures(shop, "returned") == [2, 0]
@@ -73,12 +83,12 @@ test "the depot's count replaces its bundle's declaration, and no other" {
     shop = supplied_shop()
     _ = declare(shop, [(saturday, 1)])
     path = "/shops/{shop}/bundles/{declare(shop, [(saturday, 5)]).int_at("id")}/count"
-    found = `{"counted":{"2027-02-28":4}}`
+    found = `{"counted":{"2027-01-03":4}}`
     expect signed_in("sam", "seller", shop).put(path, found).status() == 403
 
     counted = signed_in("dee", "depot").put(path, found)
-    expect counted.json_at("declared") == `{"2027-02-27":5}`
-    expect counted.json_at("counted") == `{"2027-02-28":4}`
+    expect counted.json_at("declared") == `{"2027-01-02":5}`
+    expect counted.json_at("counted") == `{"2027-01-03":4}`
     expect figures(shop, "credited") == [4, 1]
   })
 }

@@ -1,26 +1,22 @@
 // Correcting a bundle's declaration.
 import keys { KeyChecks }
 import tasks
-import server/scenarios { Reply, day, move_clock, wait }
+import server/scenarios { Reply, wait }
 import server/test_db
 import ./scenes {
-  bill, boxing_day, close_week, correct, count, declarations, declare, deliver, dispatch, earlier,
-  expect_conflict, figures, new_shop, office, on_january_8, plan, quantity, set_price, signed_in,
-  test_keys, tomorrow, with_server,
+  bill, boxing_day, close_week, correct, count, december_27, declarations, declare, deliver,
+  dispatch, earlier, expect_conflict, figures, new_shop, office, plan, quantity, set_price,
+  signed_in, test_keys, tomorrow, with_issues, with_server,
 }
 
 with scenarios
 with Keys, KeyChecks = test_keys()
 
-// The Sunday after Boxing Day.
-const day_after: Str = "2026-12-27"
-
-// Starts on 2027-01-04, with shops A and B. A has had 20 copies on each of those two days.
+// Starts with shops A and B. A has had 20 copies on Boxing Day, and 20 on the Sunday after it.
 fn with_two_shops(scene: fn(Int, Int)) {
   with_server(() => {
-    move_clock(day * -56)
     (a, b) = (new_shop("A"), new_shop("B"))
-    for (issue, price) in [(boxing_day, "0.80"), (day_after, "1.50")] {
+    for (issue, price) in [(boxing_day, "0.80"), (december_27, "1.50")] {
       expect set_price(issue, price).status() == 200 and deliver(a, issue, 20).status() == 204
     }
 
@@ -63,7 +59,7 @@ test "a correction moves the returns, the credit and the quantity, and repeating
 test "an issue that a correction leaves out is no longer declared" {
   with_two_shops((a, _) => {
     bundle = declare(a, [(boxing_day, 6)]).int_at("id")
-    expect correct(a, bundle, [(day_after, 6)]).json_at("declared") == `{"2026-12-27":6}`
+    expect correct(a, bundle, [(december_27, 6)]).json_at("declared") == `{"2026-12-27":6}`
     expect figures(a, "returned") == [6, 0] and weekend_quantities(a) == (20, 17)
     expect close_week(a, "2026-12-21").json_at("total") == "37.00"
   })
@@ -99,7 +95,7 @@ test "a correction moves a sellout to the right day" {
   with_two_shops((a, _) => {
     bundle = declare(a, [(boxing_day, 0)]).int_at("id")
     expect weekend_quantities(a) == (24, 20)
-    expect correct(a, bundle, [(day_after, 0)]).status() == 200
+    expect correct(a, bundle, [(december_27, 0)]).status() == 200
     expect weekend_quantities(a) == (20, 24)
   })
 }
@@ -110,12 +106,12 @@ test "a correction is refused as a new bundle is, even after ten, and then chang
     bundle = declare(a, [(boxing_day, 6 + corrections)]).int_at("id")
     for more in reverse 0..corrections { _ = correct(a, bundle, [(boxing_day, 6 + more)]) }
     before = shown(a, bundle)
-    _ = set_price("2027-01-09", "0.80")
+    _ = set_price(tomorrow, "0.80")
 
     refusals: List<(List<(Str, Int)>, Int)> = [
       ([], 400),
       ([(boxing_day, 100_001)], 400),
-      ([("2027-01-09", 1)], 400),
+      ([(tomorrow, 1)], 400),
       ([(boxing_day, 2), ("2026-12-25", 1)], 404),
     ]
     for (contents, status) in refusals {
@@ -154,14 +150,14 @@ test "a bundle counts once toward an issue's limit, even after it stops declarin
   with_two_shops((a, _) => {
     first = declare(a, [(boxing_day, 1)]).int_at("id")
     for _ in 1..100 { expect declare(a, [(boxing_day, 1)]).status() == 201 }
-    last = declare(a, [(day_after, 1)]).int_at("id")
+    last = declare(a, [(december_27, 1)]).int_at("id")
 
     expect correct(a, first, [(boxing_day, 2)]).status() == 200
     expect figures(a, "returned") == [1, 101]
     expect correct(a, last, [(boxing_day, 1)]).status() == 409
     expect figures(a, "returned") == [1, 101] and not shown(a, last).contains("corrected_at")
 
-    expect correct(a, first, [(day_after, 1)]).status() == 200
+    expect correct(a, first, [(december_27, 1)]).status() == 200
     expect declare(a, [(boxing_day, 1)]).status() == 409
     expect correct(a, last, [(boxing_day, 1)]).status() == 409
     expect figures(a, "returned") == [2, 99] and earlier(shown(a, last)).is_empty()
@@ -178,12 +174,12 @@ test "a count stands over a correction that came before it" {
     counted = count(a, bundle, [(boxing_day, 4)])
     expect counted.contains("corrected_at") and earlier(counted) == [`{"2026-12-26":16}`]
     expect figures(a, "returned") == [0, 4] and weekend_quantities(a) == (18, 20)
-    expect count(a, bundle, [(day_after, 2)]).status() == 200 and figures(a, "returned") == [2, 0]
+    expect count(a, bundle, [(december_27, 2)]).status() == 200 and figures(a, "returned") == [2, 0]
   })
 }
 
 test "nobody can correct a bundle that's been counted, even to the same" {
-  on_january_8([boxing_day], (a, _) => {
+  with_issues([boxing_day], (a, _) => {
     _ = deliver(a, boxing_day, 20)
     bundle = declare(a, [(boxing_day, 6)]).int_at("id")
     counted = count(a, bundle, [])
@@ -201,7 +197,7 @@ test "nobody can correct a bundle that's been counted, even to the same" {
 }
 
 test "a bundle shows the declarations that were replaced, and can have ten" {
-  on_january_8([boxing_day, tomorrow], (a, b) => {
+  with_issues([boxing_day, tomorrow], (a, b) => {
     [bundle, _] = [a, b].map(shop => {
       _ = deliver(shop, boxing_day, 20)
       declare(shop, [(boxing_day, 16)]).int_at("id")
@@ -239,7 +235,7 @@ test "of corrections that arrive at once, one stands whole, unless a count is am
     bundle = declare(a, [(boxing_day, 16)]).int_at("id")
     statuses = tasks.map_index(5, turn => {
       if has_count and turn == 2 { return count(a, bundle, [(boxing_day, 9)]).status() }
-      correct(a, bundle, [(boxing_day, turn), (day_after, turn + 1)]).status()
+      correct(a, bundle, [(boxing_day, turn), (december_27, turn + 1)]).status()
     })
 
     // The corrections that came after a count are refused, and the rest each replaced one.
@@ -250,7 +246,7 @@ test "of corrections that arrive at once, one stands whole, unless a count is am
 
     if refused == 4 { return }
     last = shown(a, bundle).int_at("declared.{boxing_day}")
-    expect shown(a, bundle).int_at("declared.{day_after}") == last + 1
+    expect shown(a, bundle).int_at("declared.{december_27}") == last + 1
     expect has_count or figures(a, "returned") == [last + 1, last]
   })
 }
@@ -258,7 +254,7 @@ test "of corrections that arrive at once, one stands whole, unless a count is am
 test "corrections that arrive at once can't share an issue's last declaration" {
   with_two_shops((a, _) => {
     for _ in 0..99 { expect declare(a, [(boxing_day, 1)]).status() == 201 }
-    bundles = List.filled_by(3, _ => declare(a, [(day_after, 1)]).int_at("id"))
+    bundles = List.filled_by(3, _ => declare(a, [(december_27, 1)]).int_at("id"))
     statuses = tasks.map_index(3, turn => correct(a, bundles[turn], [(boxing_day, 1)]).status())
     expect statuses.sorted() == [200, 409, 409] and figures(a, "returned") == [2, 100]
   })
@@ -294,8 +290,8 @@ test "a bundle that's corrected again and again takes no more rows after the ten
 
 test "a declaration is the same in any order, but not without one of its sellouts" {
   with_two_shops((a, _) => {
-    bundle = declare(a, [(boxing_day, 6), (day_after, 0)]).int_at("id")
-    expect earlier(correct(a, bundle, [(day_after, 0), (boxing_day, 6)])).is_empty()
+    bundle = declare(a, [(boxing_day, 6), (december_27, 0)]).int_at("id")
+    expect earlier(correct(a, bundle, [(december_27, 0), (boxing_day, 6)])).is_empty()
     expect earlier(correct(a, bundle, [(boxing_day, 6)])) == [`{"2026-12-26":6,"2026-12-27":0}`]
     expect weekend_quantities(a) == (17, 20)
   })
@@ -311,7 +307,7 @@ type Turn = Int where 0 <= it < 16
 
 fn Sent.lines(self) -> List<(Str, Int)> {
   var lines: List<(Str, Int)> = [(boxing_day, @first)]
-  if @second is some(copies) { lines.push((day_after, copies)) }
+  if @second is some(copies) { lines.push((december_27, copies)) }
   lines
 }
 

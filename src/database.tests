@@ -3,11 +3,10 @@ import keys { KeyChecks }
 import sql
 import server/scenarios
 import server/test_db
-import ./main
 import ./scenes {
   boxing_day, close_week, correct, declarations, declare, deliver, dispatch, earlier, figures,
-  new_shop, office, order, saturday, set_price, sunday, supplied_shop, test_keys, transfer,
-  week_after, with_server, with_three_shops,
+  last_week, new_shop, office, order, saturday, set_price, sunday, supplied_shop, test_keys,
+  transfer, week_after, with_database, with_server, with_three_shops,
 }
 
 with scenarios
@@ -32,8 +31,8 @@ fn with_billed_shop(scene: fn()) {
     shop = supplied_shop()
     expect declare(shop, [(sunday, 2)]).status() == 201
     expect transfer(shop, supplied_shop("Station"), sunday, 1).status() == 201
-    expect close_week(shop, "2027-02-15").int_at("lines.size") == 0
-    expect close_week(shop, "2027-02-22").int_at("lines.size") == 2
+    expect close_week(shop, "2026-12-21").int_at("lines.size") == 0
+    expect close_week(shop, last_week).int_at("lines.size") == 2
     scene()
   })
 }
@@ -44,7 +43,7 @@ test "the database refuses any change to a closed bill" {
     expect refusal_of("delete from bill where line_count = 0").contains("bill_is_kept")
     expect refusal_of("update bill_line set price = price").contains("bill_line_is_final")
     expect refusal_of("delete from bill_line").contains("bill_line_is_kept")
-    expect refusal_of("insert into bill_line values (1, '2027-02-15', '2027-02-28', 1.5, 0, 0, 0)")
+    expect refusal_of("insert into bill_line values (1, '2026-12-21', '2027-01-03', 1.5, 0, 0, 0)")
       .contains("bill_adds_up")
   })
 }
@@ -55,7 +54,7 @@ test "the database keeps stock in step with transfers, bundles and bills" {
     expect refusal_of("update bundle set counted_at = now()").contains("returns_follow_the_count")
     expect refusal_of("update stock set is_billed = true").contains("billed_stock_is_on_bills")
     expect refusal_of("update stock set delivered = 99").contains("billed_stock_is_on_bills")
-    expect refusal_of("insert into bill_line values (1, '2027-02-15', '2027-02-28', 9, 0, 0, 0)")
+    expect refusal_of("insert into bill_line values (1, '2026-12-21', '2027-01-03', 9, 0, 0, 0)")
       .contains("at_the_issue_price")
   })
 }
@@ -67,14 +66,14 @@ fn refusal_of_bill(shop: Int, week: Str, charged: Int, credited: Int) -> Text {
       insert into bill
       values ({shop}, {week}::text::date, now(), 1, 1.5 * {charged - credited}::bigint) returning *)
     insert into bill_line
-    select shop_id, week, '2027-02-28', 1.5, {charged}, {credited}, total from added
+    select shop_id, week, '2027-01-03', 1.5, {charged}, {credited}, total from added
     """)
 }
 
 test "the database holds credits to charges, and charges to stock, while stock is unbilled" {
   with_billed_shop(() => {
     // The kiosk has been charged for 9 copies and credited for 2. The station has 11, and no bill.
-    (kiosk, station, next_week) = (1, 2, "2027-03-01")
+    (kiosk, station, next_week) = (1, 2, "2027-01-04")
     expect declare(kiosk, [(sunday, 20)]).status() == 201
 
     for (charged, credited) in [(0, 8), (-8, 0), (0, -3)] {
@@ -83,7 +82,7 @@ test "the database holds credits to charges, and charges to stock, while stock i
     }
 
     // Neither a later bill's charges nor another shop's can cover a credit.
-    expect refusal_of_bill(kiosk, "2027-02-08", 0, 1).contains("credits_stay_within_charges")
+    expect refusal_of_bill(kiosk, "2026-12-14", 0, 1).contains("credits_stay_within_charges")
     expect refusal_of_bill(station, next_week, 0, 1).contains("credits_stay_within_charges")
 
     expect refusal_of_bill(kiosk, next_week, 1, 8).contains("charges_stay_within_stock")
@@ -120,39 +119,39 @@ test "an issue is marked by its first delivered copy, for good" {
 // The 4th was missed, and the 5th has no record.
 const rows_before_dispatches: Sql = """
   insert into shop (name, starting_copies, bill_closes_at)
-  values ('A', 20, '2027-03-10'), ('B', 10, '2027-03-10');
-  insert into issue select '2027-02-01'::date + days, 1 from generate_series(0, 4) days;
+  values ('A', 20, '2030-01-02'), ('B', 10, '2030-01-02');
+  insert into issue select '2026-06-01'::date + days, 1 from generate_series(0, 4) days;
   insert into stock values
-    (1, '2027-02-01', 5, 0, 0), (1, '2027-02-02', 5, 0, 0), (1, '2027-02-03', 0, 0, 0),
-    (2, '2027-02-03', 0, 0, 0), (1, '2027-02-04', 0, 0, 0);
+    (1, '2026-06-01', 5, 0, 0), (1, '2026-06-02', 5, 0, 0), (1, '2026-06-03', 0, 0, 0),
+    (2, '2026-06-03', 0, 0, 0), (1, '2026-06-04', 0, 0, 0);
   insert into transfer (issue, from_shop_id, to_shop_id, copies)
-  values ('2027-02-03', 1, 2, 1), ('2027-02-03', 2, 1, 1);
-  with added as (insert into bill values (1, '2027-02-01', now(), 1, 5))
-  insert into bill_line values (1, '2027-02-01', '2027-02-02', 1, 5, 0, 5);
-  update stock set delivered = 0 where issue = '2027-02-02'
+  values ('2026-06-03', 1, 2, 1), ('2026-06-03', 2, 1, 1);
+  with added as (insert into bill values (1, '2026-06-01', now(), 1, 5))
+  insert into bill_line values (1, '2026-06-01', '2026-06-02', 1, 5, 0, 5);
+  update stock set delivered = 0 where issue = '2026-06-02'
   """
 
 test "an older database's issues are marked by whatever shows that they were delivered" {
-  test_db.run(main.main, Migrations.steps[..26], inserts: [rows_before_dispatches], () => {
-    expect delivered_issues() == ["2027-02-01", "2027-02-02", "2027-02-03"]
+  with_database(Migrations.steps[..26], [rows_before_dispatches], () => {
+    expect delivered_issues() == ["2026-06-01", "2026-06-02", "2026-06-03"]
   })
 }
 
 const rows_before_corrections: Sql = """
-  insert into shop (name, starting_copies, bill_closes_at) values ('A', 20, '2027-03-10');
-  insert into issue values ('2027-02-27', 0.80);
-  with stocked as (insert into stock values (1, '2027-02-27', 20, 0, 16)),
-    sent as (insert into bundle (shop_id, declared_at) values (1, '2027-02-28'))
-  insert into bundle_line values (1, 1, '2027-02-27', 16)
+  insert into shop (name, starting_copies, bill_closes_at) values ('A', 20, '2030-01-02');
+  insert into issue values ('2027-01-02', 0.80);
+  with stocked as (insert into stock values (1, '2027-01-02', 20, 0, 16)),
+    sent as (insert into bundle (shop_id, declared_at) values (1, '2027-01-03'))
+  insert into bundle_line values (1, 1, '2027-01-02', 16)
   """
 
 test "an older database's bundle has no corrections, and can be corrected" {
-  test_db.run(main.main, Migrations.steps[..41], inserts: [rows_before_corrections], () => {
+  with_database(Migrations.steps[..41], [rows_before_corrections], () => {
     before = office().get("/shops/1/bundles/1")
-    expect before.json_at("declared") == `{"2027-02-27":16}` and not before.contains("corrected_at")
+    expect before.json_at("declared") == `{"2027-01-02":16}` and not before.contains("corrected_at")
     expect earlier(before).is_empty()
     expect correct(1, 1, [(saturday, 6)]).contains("corrected_at") and figures(1, "returned") == [6]
-    expect declarations(1, 1) == [`{"2027-02-27":16}`, `{"2027-02-27":6}`]
+    expect declarations(1, 1) == [`{"2027-01-02":16}`, `{"2027-01-02":6}`]
   })
 }
 
@@ -163,7 +162,7 @@ test "the database refuses to lose a declaration" {
     expect correct(shop, bundle, [(sunday, 0)]).status() == 200
 
     expect refusal_of("delete from bundle_line").contains("declaration_is_kept")
-    expect refusal_of("update bundle_line set issue = '2027-02-27'")
+    expect refusal_of("update bundle_line set issue = '2027-01-02'")
       .contains("bundle_line_is_final")
     expect refusal_of("update earlier_line set copies = 0").contains("earlier_line_is_final")
     expect refusal_of("delete from earlier_line").contains("earlier_line_is_kept")

@@ -1,10 +1,10 @@
 import json
 import keys { KeyChecks }
 import tasks
-import server/scenarios { Reply, TestClient, day, kill, move_clock, start }
+import server/scenarios { Reply, TestClient, kill, start }
 import ./scenes {
-  deliver, dispatch, figures, office, on_january_8, signed_in, sunday, supplied_shop, test_keys,
-  tomorrow, transfer, with_server,
+  deliver, dispatch, figures, move_clock_to, office, signed_in, sunday, supplied_shop, test_keys,
+  tomorrow, transfer, with_issues, with_server,
 }
 
 with scenarios
@@ -32,24 +32,24 @@ test "a delivery needs a shop, an issue and a number of copies" {
 }
 
 test "copies of an issue can't be delivered until the day before its date" {
-  (day_after, next_week) = ("2027-01-10", "2027-01-16")
-  on_january_8([tomorrow, day_after, next_week], (a, _) => {
+  (january_10, january_16) = ("2027-01-10", "2027-01-16")
+  with_issues([tomorrow, january_10, january_16], (a, _) => {
     for client in [signed_in("dan", "driver"), office()] {
-      for (issue, copies) in [(next_week, 20), (day_after, 1)] {
+      for (issue, copies) in [(january_16, 20), (january_10, 1)] {
         refused = deliver(a, issue, copies, by: client)
         expect refused.status() == 400 and refused.text_at("code") == "future_issue"
       }
     }
 
     expect figures(a, "delivered").is_empty()
-    expect deliver(a, next_week, 0).status() == 204 and dispatch(next_week).status() == 200
+    expect deliver(a, january_16, 0).status() == 204 and dispatch(january_16).status() == 200
     expect deliver(a, tomorrow, 20).status() == 204
     expect deliver(a, "2027-01-23", 20).status() == 404
 
-    move_clock(day * 6 + 11h + 59m)
-    expect deliver(a, next_week, 20).status() == 400
-    move_clock(1m)
-    expect deliver(a, next_week, 20).status() == 204
+    move_clock_to("2027-01-14", 23h + 59m)
+    expect deliver(a, january_16, 20).status() == 400
+    move_clock_to("2027-01-15", 0h)
+    expect deliver(a, january_16, 20).status() == 204
   })
 }
 
@@ -116,7 +116,7 @@ test "a transfer's key holds through a race and a restart, for that driver and t
     expect replies.all(reply => reply.status() == 201 and reply.body == replies[0].body)
 
     kill()
-    move_clock(23h)
+    move_clock_to(tomorrow, 11h)
     start([])
     expect transfer_with_key(dan, "move-1", 3).body == replies[0].body
     expect transfer_with_key(dan, "move-1", 4).text_at("code") == "key_reused"

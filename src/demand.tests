@@ -1,6 +1,6 @@
 import ./allotment { Basis }
 
-fn today() -> Date { Date { year: 2027, month: 3, day: 1 } }
+fn today() -> Date { Date { year: 2027, month: 1, day: 8 } }
 
 fn past(delivered: Int, returned: Int, transferred: Int = 0, days_ago: Int = 28) -> PastDay {
   PastDay {

@@ -1,13 +1,13 @@
 import keys { KeyChecks }
 import tasks
-import server/scenarios { Reply, checkpoint, move_clock }
+import server/scenarios { Reply, checkpoint }
 import server/test_db
 import ./database
-import ./main
 import ./scenes {
   bases, boxing_day, close_week, correct, count, days_after, deadlock, declare, deliver, dispatch,
-  new_shop, office, on_january_8, order, plan, set_price, shut, signed_in, test_keys, tomorrow,
-  transfer, week_after, with_server, with_three_shops, withdraw,
+  last_week, move_clock_to, new_shop, office, order, plan, set_price, shut, signed_in, sunday,
+  test_keys, today, tomorrow, transfer, week_after, with_database, with_issues, with_server,
+  with_three_shops, withdraw,
 }
 
 with scenarios
@@ -84,7 +84,7 @@ test "a plan stays as it was dispatched, and the first delivered copy makes that
 
 test "a dispatch goes by all that's been recorded, however old the issue" {
   first: Str = "2025-01-11"
-  on_january_8([first, tomorrow], (a, _) => {
+  with_issues([first, tomorrow], (a, _) => {
     _ = deliver(a, first, 20)
     bundle = declare(a, [(first, 16)]).int_at("id")
     for weeks in 1..=103 {
@@ -246,10 +246,10 @@ fn Work.send(self) -> Reply {
   match self {
     :dispatch_day_after => dispatch("2027-01-10")
     :correct_delivery(shop) => deliver(shop, week_after, 30)
-    :declare(shop) => declare(shop, [(week_after, 1), ("2027-01-03", 1)])
+    :declare(shop) => declare(shop, [(week_after, 1), (sunday, 1)])
     :transfer(shop) => transfer(shop, shop % 3 + 1, week_after, 1)
     :order(shop) => order(shop, tomorrow, 5)
-    :close_week(shop) => close_week(shop, "2026-12-28")
+    :close_week(shop) => close_week(shop, last_week)
   }
 }
 
@@ -265,8 +265,8 @@ const count_tries: Sql = """
 // finish, although these small ones would.
 test "whatever else is being written, a dispatch is done at its first try" (workload: Workload) {
   set_time_limit(5m)
-  test_db.run(main.main, database.Migrations.steps, inserts: [count_tries], () => {
-    for issue in [week_after, "2027-01-03", tomorrow, "2027-01-10"] { _ = set_price(issue, "0.80") }
+  with_database(database.Migrations.steps, [count_tries], () => {
+    for issue in [week_after, sunday, tomorrow, "2027-01-10"] { _ = set_price(issue, "0.80") }
     for _ in 0..3 { expect deliver(new_shop(), week_after, 20).status() == 204 }
 
     (status, _) = tasks.all(
@@ -289,10 +289,10 @@ test "nothing that's sent about an issue after tomorrow's stops its dispatch" (
   writes: Writes,
 ) {
   set_time_limit(5m)
-  issue = days_after("2027-01-08", ahead)
-  on_january_8([boxing_day, issue], (_, _) => {
+  issue = days_after(today, ahead)
+  with_issues([boxing_day, issue], (_, _) => {
     _ = new_shop("C")
-    move_clock(1m * after_noon)
+    move_clock_to(today, 12h + 1m * after_noon)
     for write in writes { _ = write.send(issue) }
     expect dispatch(issue).status() == 200
   })

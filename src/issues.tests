@@ -1,8 +1,8 @@
 import keys { KeyChecks }
 import server/scenarios
 import ./scenes {
-  close_week, correct, count, declare, deliver, new_shop, office, saturday, set_price, signed_in,
-  sunday, supplied_shop, test_keys, transfer, with_server,
+  close_week, correct, count, declare, deliver, last_week, new_shop, office, saturday, set_price,
+  signed_in, sunday, supplied_shop, test_keys, transfer, with_server,
 }
 
 with scenarios
@@ -10,21 +10,21 @@ with Keys, KeyChecks = test_keys()
 
 test "the office prices issues, which are listed newest first" {
   with_server(() => {
-    expect set_price("2027-02-27", "0.80").status() == 200
-    expect set_price("2027-02-28", "15").status() == 200
-    expect set_price("2027-02-28", "1.5").status() == 200
+    expect set_price("2027-01-02", "0.80").status() == 200
+    expect set_price("2027-01-03", "15").status() == 200
+    expect set_price("2027-01-03", "1.5").status() == 200
 
     driver = signed_in("dan", "driver")
-    expect driver.put("/issues/2027-02-28", `{"price":0}`).status() == 403
+    expect driver.put("/issues/2027-01-03", `{"price":0}`).status() == 403
     expect driver.get("/issues").json_at("items")
-      == `[{"date":"2027-02-28","price":1.50},{"date":"2027-02-27","price":0.80}]`
+      == `[{"date":"2027-01-03","price":1.50},{"date":"2027-01-02","price":0.80}]`
   })
 }
 
 test "a price or a date that's out of range is refused" {
   with_server(() => {
     for price in ["-0.01", "0.805", "100000.01"] {
-      expect set_price("2027-02-28", price).status() == 400
+      expect set_price("2027-01-03", price).status() == 400
     }
 
     for date in ["2027-02-29", "0000-12-31"] { expect set_price(date, "1").status() == 404 }
@@ -47,7 +47,7 @@ test "the price of an issue that's been billed can't change, and the refusal say
   copies = each(10, 0)
   with_server(() => {
     shop = supplied_shop()
-    expect close_week(shop, "2027-02-22").status() == 201
+    expect close_week(shop, last_week).status() == 201
     expect deliver(shop, sunday, copies).status() == 204
 
     refused = set_price(sunday, "2.00")
@@ -83,7 +83,7 @@ test "whatever became of an issue, a new price is taken, or refused for the true
     _ = set_price(sunday, "1.50")
     _ = deliver(shop, sunday, first)
     _ = declare(shop, [(sunday, 2)])
-    if is_closed { _ = close_week(shop, "2027-02-22") }
+    if is_closed { _ = close_week(shop, last_week) }
     _ = deliver(shop, sunday, last)
 
     reply = set_price(sunday, "2.00")

@@ -2,8 +2,8 @@ import keys { KeyChecks }
 import tasks
 import server/scenarios { Reply, checkpoint }
 import ./scenes {
-  close_week, correct, count, deadlock, declare, deliver, figures, new_shop, saturday, set_price,
-  sunday, supplied_shop, test_keys, transfer, with_server,
+  close_week, correct, count, deadlock, declare, deliver, figures, last_week, new_shop, saturday,
+  set_price, sunday, supplied_shop, test_keys, transfer, with_server,
 }
 
 with scenarios
@@ -35,7 +35,7 @@ test "bundles that list their issues in different orders don't hold each other u
   })
 }
 
-const dates: [Str; 3] = ["2027-02-26", saturday, sunday]
+const dates: [Str; 3] = ["2027-01-01", saturday, sunday]
 
 type ShopId = Int where 1 <= it <= 3
 type IssueNumber = Int where 0 <= it < 3
@@ -67,7 +67,7 @@ fn Write.send(self) -> Reply {
     :declare(shop, order) => declare(shop, order.lines())
     :correct(shop, order) => correct(shop, shop, order.lines())
     :count(shop, order) => count(shop, shop, order.lines())
-    :close_week(shop) => close_week(shop, "2027-02-22")
+    :close_week(shop) => close_week(shop, last_week)
     :confirm_price(issue) => set_price(dates[issue], "0.80")
   }
 }

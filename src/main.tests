@@ -5,25 +5,26 @@ import keys { KeyChecks }
 import server/scenarios { Reply, becomes_true, day, move_clock, wait }
 import ./scenes {
   bill, close_week, contents_json, correct, count, days_after, declarations, declare, deliver,
-  dispatch, expect_conflict, new_shop, office, order, set_price, shut, sunday, supplied_shop,
-  test_keys, transfer, with_server, withdraw,
+  dispatch, expect_conflict, move_clock_to, new_shop, office, order, set_price, shut, sunday,
+  supplied_shop, test_keys, this_week, transfer, with_server, withdraw,
 }
 
 with scenarios
 with Keys, KeyChecks = test_keys()
 
 // The issues are on Sundays and Mondays, either side of a week's end. The last isn't out at first.
-const dates: [Str; 5] = ["2027-02-21", "2027-02-22", "2027-02-28", "2027-03-01", "2027-03-07"]
+const dates: [Str; 5] = ["2026-12-27", "2026-12-28", "2027-01-03", "2027-01-04", "2027-01-10"]
 const prices_in_cents = [150, 80, 160, 95, 0]
 const starting_copies = [7, 2]
 
-// The model counts days from the Monday on which the clock starts.
+// The model counts days from this week's Monday.
+const friday = 4
 const issue_days = [-8, -7, -1, 0, 6]
 
 // Each issue's own day, and then a Monday, a Tuesday and a Sunday that have no issue yet.
 const planned_days = [-8, -7, -1, 0, 6, 7, 8, 13]
 
-fn date_of(day_number: Int) -> Text { days_after("2027-03-01", day_number) }
+fn date_of(day_number: Int) -> Text { days_after(this_week, day_number) }
 
 fn issues_before(day_number: Int) -> List<Int> {
   List.filled_by(issue_days.count(issue_day => issue_day < day_number), issue => Int(issue))
@@ -63,7 +64,7 @@ data Model {
   bundles: List<ModelBundle> = [],
   bills: List<ModelBill> = [],
   billed: Map<(Int, Int), Standing> = Map(),  // Where each stood at its shop's latest bill.
-  today: Int = 0,
+  today: Int = friday,
   shut: Map<Int, ModelShutDays> = Map(),
   orders: Map<(Int, Int), Int> = Map(),  // These and the shares are by shop and day number.
   shares: Map<(Int, Int), ModelShare> = Map(),
@@ -458,13 +459,13 @@ test "whatever fails as a week closes, its bill is whole and nothing is billed a
     shop = supplied_shop()
     _ = declare(shop, [(sunday, 4)])
     simulate(() => {
-      move_clock(day * 9)
+      move_clock_to("2027-01-13")
       wait(3s)
     })
 
-    move_clock(day * 7)
-    expect becomes_true(20m, () => bill(shop, "2027-03-08").end is :status(200))
-    expect bill(shop, "2027-03-01").json_at("total") == "25.00"
-    expect bill(shop, "2027-03-08").int_at("lines.size") == 0
+    move_clock_to("2027-01-20")
+    expect becomes_true(20m, () => bill(shop, "2027-01-11").end is :status(200))
+    expect bill(shop, this_week).json_at("total") == "25.00"
+    expect bill(shop, "2027-01-11").int_at("lines.size") == 0
   })
 }

@@ -2,8 +2,8 @@ import keys { KeyChecks }
 import tasks
 import server/scenarios { wait }
 import ./scenes {
-  deliver, dispatch, expect_conflict, new_shop, office, on_january_8, order, plan, signed_in,
-  test_keys, tomorrow, with_server, withdraw,
+  deliver, dispatch, expect_conflict, new_shop, office, order, plan, signed_in, test_keys, today,
+  tomorrow, with_issues, with_server, withdraw,
 }
 
 with scenarios
@@ -30,21 +30,20 @@ test "a seller pages through their own shop's orders by date" {
   with_server(() => {
     (kiosk, station) = (new_shop("Kiosk"), new_shop("Station"))
     for (shop, day) in [(kiosk, 14), (station, 13), (kiosk, 10), (station, 15), (kiosk, 13)] {
-      expect order(shop, "2027-03-{day}", shop * 100 + day).status() == 200
+      expect order(shop, "2027-01-{day}", shop * 100 + day).status() == 200
     }
 
     (kim, path) = (signed_in("kim", "seller", kiosk), "/shops/{kiosk}/orders")
     first = kim.get("{path}?limit=2")
     expect [0, 1].map(index => first.int_at("items.{index}.copies")) == [110, 113]
     expect kim.get("{path}?after={first.text_at("next")}").json_at("items")
-      == `[{"date":"2027-03-14","copies":114}]`
+      == `[{"date":"2027-01-14","copies":114}]`
     expect kim.get("/shops/{station}/orders").status() == 404
   })
 }
 
 test "an order is too late once its issue has been both dispatched and delivered" {
-  today: Str = "2027-01-08"
-  on_january_8([today, tomorrow], (a, b) => {
+  with_issues([today, tomorrow], (a, b) => {
     expect dispatch(tomorrow).status() == 200 and order(a, tomorrow, 30).status() == 200
     for copies in [1, 0] {
       expect deliver(b, tomorrow, copies).status() == 204
@@ -66,7 +65,7 @@ type Steps = List<Step> where 6 <= it.size <= 12
 // This goes by the harm, and not by which orders are refused.
 test "whatever came before, an order that's accepted can be met" (steps: Steps) {
   set_time_limit(5m)
-  on_january_8([tomorrow], (a, b) => {
+  with_issues([tomorrow], (a, b) => {
     for step in steps {
       _ = match step {
         :dispatch => dispatch(tomorrow)
@@ -85,7 +84,7 @@ test "whatever came before, an order that's accepted can be met" (steps: Steps) 
 }
 
 test "the orders that are read after a delivery are final, even if more were under way" {
-  on_january_8([tomorrow], (a, b) => {
+  with_issues([tomorrow], (a, b) => {
     expect dispatch(tomorrow).status() == 200
     (replies, seen) = tasks.all(
       () => tasks.map_index(12, turn => {

@@ -1,9 +1,9 @@
 import keys { KeyChecks }
-import server/scenarios { day, move_clock }
+import server/scenarios
 import ./scenes {
-  bases, boxing_day, close_week, count, declare, deliver, dispatch, new_shop, office, order, plan,
-  quantity, saturday, set_price, shut, signed_in, sunday, supplied_shop, test_keys, transfer,
-  week_after, with_server, with_three_shops, withdraw,
+  bases, boxing_day, close_week, count, december_27, declare, deliver, dispatch, move_clock_to,
+  new_shop, office, order, plan, quantity, saturday, set_price, shut, signed_in, sunday,
+  supplied_shop, test_keys, tomorrow, transfer, week_after, with_server, with_three_shops, withdraw,
 }
 
 with scenarios
@@ -23,9 +23,9 @@ test "each weekday follows its own sales, as the depot corrects them" {
 test "an issue that never comes back counts as a sellout after two weeks" {
   with_server(() => {
     shop = supplied_shop()
-    move_clock(day * 11)
+    move_clock_to("2027-01-15")
     expect quantity(shop, "saturday") == 20
-    move_clock(day)
+    move_clock_to("2027-01-16")
     expect quantity(shop, "saturday") == 24
   })
 }
@@ -33,9 +33,9 @@ test "an issue that never comes back counts as a sellout after two weeks" {
 test "a missed delivery leaves the quantity as it was, even if a few copies were borrowed" {
   with_server(() => {
     (kiosk, station) = (new_shop("Kiosk"), supplied_shop("Station"))
-    _ = set_price("2027-02-20", "0.80")
-    _ = deliver(kiosk, "2027-02-20", 50)
-    _ = declare(kiosk, [("2027-02-20", 10)])
+    _ = set_price("2026-12-26", "0.80")
+    _ = deliver(kiosk, "2026-12-26", 50)
+    _ = declare(kiosk, [("2026-12-26", 10)])
     expect quantity(kiosk, "saturday") == 41
 
     expect deliver(kiosk, saturday, 0).status() == 204 and quantity(kiosk, "saturday") == 41
@@ -50,7 +50,7 @@ test "the plan has each shop's next delivery, and shows a seller only their own"
     _ = declare(kiosk, [(saturday, 0), (sunday, 9)])
     _ = declare(station, [(saturday, 10)])
 
-    (driver, path) = (signed_in("dan", "driver"), "/delivery-plans/2027-03-06")
+    (driver, path) = (signed_in("dan", "driver"), "/delivery-plans/2027-01-09")
     first = driver.get("{path}?limit=1")
     expect first.json_at("items") == `[{"shop_id":1,"name":"Kiosk","copies":24,"basis":"sales"}]`
 
@@ -73,16 +73,16 @@ fn record_day(shop: Int, issue: Str, delivered: Int, returned: Int) {
 test "a day's plan follows the earlier days of its weekday by date, however they were recorded" {
   with_server(() => {
     shop = new_shop()
-    record_day(shop, "2027-02-27", 20, 15)
-    record_day(shop, "2027-02-06", 50, 10)
-    record_day(shop, "2027-02-20", 0, 0)
-    record_day(shop, "2027-02-14", 90, 0)  // a Sunday
-    record_day(shop, "2027-02-13", 41, 30)
+    record_day(shop, "2027-01-02", 20, 15)
+    record_day(shop, "2026-12-12", 50, 10)
+    record_day(shop, "2026-12-26", 0, 0)
+    record_day(shop, "2026-12-20", 90, 0)  // a Sunday
+    record_day(shop, "2026-12-19", 41, 30)
 
-    saturdays = ["2027-02-06", "2027-02-13", "2027-02-20", "2027-02-27", "2027-03-06", "9999-12-25"]
+    saturdays = ["2026-12-12", "2026-12-19", "2026-12-26", "2027-01-02", "2027-01-09", "9999-12-25"]
     expect saturdays.map(date => planned(date)) == [20, 41, 26, 26, 16, 16]
     expect quantity(shop, "saturday") == 16
-    expect planned("2027-03-07") == 108 and quantity(shop, "sunday") == 108
+    expect planned("2027-01-10") == 108 and quantity(shop, "sunday") == 108
     expect planned("0001-01-01") == 20
   })
 }
@@ -90,10 +90,10 @@ test "a day's plan follows the earlier days of its weekday by date, however they
 test "a shop that's shut is planned nothing, and keeps its quantity" {
   with_three_shops((_, b, c) => {
     _ = shut(b, ["sunday"])
-    _ = shut(c, periods: [(boxing_day, "2026-12-27")])
+    _ = shut(c, periods: [(boxing_day, december_27)])
     expect plan("2026-12-25") == [20, 10, 10]
     expect plan(boxing_day) == [20, 10, 0] and bases(boxing_day) == ["sales", "sales", "shut"]
-    expect plan("2026-12-27") == [20, 0, 0] and plan("2026-12-28") == [20, 10, 10]
+    expect plan(december_27) == [20, 0, 0] and plan("2026-12-28") == [20, 10, 10]
     expect quantity(b, "sunday") == 10
 
     // A period that ends doesn't reopen a shop that another has shut for good.
@@ -124,7 +124,7 @@ test "a delivery is only short if a dispatch gave the shop more" {
 
     expected = [if is_dispatched { 20 } else { 11 }, 7, 10]
     expect [a, b, c].map(shop => quantity(shop, "saturday")) == expected
-    expect plan("2027-01-09") == expected
+    expect plan(tomorrow) == expected
   })
 }
 

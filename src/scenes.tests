@@ -1,13 +1,44 @@
-// Helpers for tests that run the real server beside an empty database. The clock starts on Monday
-// 2027-03-01, just after 09:00.
+// Helpers for tests that run the real server beside a database of its own. Every scene starts at
+// noon UTC on Friday 2027-01-08, and a test that needs a later date says so by `move_clock_to`.
+//
+//                   Mon Tue Wed Thu Fri Sat Sun
+//   December 2026    21  22  23  24  25  26  27
+//                    28  29  30  31   1   2   3
+//   January 2027      4   5   6   7  [8]  9  10
+//                    11  12  13  14  15  16  17
 import json
 import keys { FakeKeys }
-import time
-import server/db { Schema }
-import server/scenarios { Reply, TestClient, as_user, day, move_clock }
+import sql
+import time { Date }
+import server/db { Schema, Step }
+import server/scenarios { Reply, TestClient, as_user, checkpoint, move_clock }
 import server/test_db
 import ./database
 import ./main
+
+pub const today: Str = "2027-01-08"
+pub const tomorrow: Str = "2027-01-09"
+
+// The last two weekends. None of these issues is yet old enough to count as a sellout by its age.
+pub const boxing_day: Str = "2026-12-26"
+pub const december_27: Str = "2026-12-27"
+pub const saturday: Str = "2027-01-02"
+pub const sunday: Str = "2027-01-03"
+pub const week_after: Str = "2027-01-02"
+
+// A week is known by its Monday.
+pub const last_week: Str = "2026-12-28"
+pub const this_week: Str = "2027-01-04"
+
+fn parsed(date: Str) -> Date { Date.parse(date) else panic("it's a date") }
+
+pub fn days_after(date: Str, days: Int) -> Text {
+  "{parsed(date).plus_days(days) else panic("it's in range")}"
+}
+
+pub fn move_clock_to(date: Str, time_of_day: Duration = 12h) {
+  move_clock(parsed(date).start_of_day() + time_of_day - Moment.from_ms(checkpoint().at))
+}
 
 const admin_token: Str = "the admin's token for tests"
 
@@ -16,7 +47,17 @@ pub fn test_keys() -> FakeKeys {
   FakeKeys.with_keys([("DATABASE_URL", "".bytes), ("ADMIN_TOKEN", admin_token.bytes)])
 }
 
-pub fn with_server(scene: fn()) { test_db.run(main.main, database.Migrations.steps, scene) }
+// The server starts on a database that has had these migrations, and then these statements. The
+// library's own clock says March 2027 until it's set here, so insert no shop that's due a bill by
+// then.
+pub fn with_database(migrations: [Step], inserts: [Sql], scene: fn()) {
+  test_db.run(main.main, migrations, inserts: inserts, () => {
+    move_clock_to(today)
+    scene()
+  })
+}
+
+pub fn with_server(scene: fn()) { with_database(database.Migrations.steps, [], scene) }
 
 pub fn with_token(name: Str, token: Str) -> TestClient {
   as_user(name).with_header("authorization", "Bearer {token}")
@@ -46,10 +87,6 @@ pub fn deliver(shop: Int, issue: Str, copies: Int, by: TestClient = office()) ->
 pub fn expect_conflict(reply: Reply, code: Str) {
   expect reply.status() == 409 and reply.text_at("code") == code
 }
-
-// Two issues of the week before the clock starts.
-pub const saturday: Str = "2027-02-27"
-pub const sunday: Str = "2027-02-28"
 
 // Adds a shop that got 20 copies of Saturday's issue at 0.80, and 10 of Sunday's at 1.50.
 pub fn supplied_shop(name: Str = "Kiosk") -> Int {
@@ -125,11 +162,7 @@ pub fn quantity(shop: Int, weekday: Str) -> Int {
   office().get("/shops/{shop}/recommendations").int_at(weekday)
 }
 
-// Two Saturdays.
-pub const boxing_day: Str = "2026-12-26"
-pub const week_after: Str = "2027-01-02"
-
-// Starts with shops A, B and C, and those two issues.
+// Starts with shops A, B and C, and the issues of the last two Saturdays.
 pub fn with_three_shops(scene: fn(Int, Int, Int)) {
   with_server(() => {
     for issue in [boxing_day, week_after] { expect set_price(issue, "0.80").status() == 200 }
@@ -137,19 +170,12 @@ pub fn with_three_shops(scene: fn(Int, Int, Int)) {
   })
 }
 
-// Starts at noon on Friday 2027-01-08, with shops A and B, and these issues.
-pub fn on_january_8(issues: [Str], scene: fn(Int, Int)) {
+// Starts with shops A and B, and these issues.
+pub fn with_issues(issues: [Str], scene: fn(Int, Int)) {
   with_server(() => {
-    move_clock(day * -52 + 3h)
     for issue in issues { expect set_price(issue, "0.80").status() == 200 }
     scene(new_shop("A"), new_shop("B"))
   })
-}
-
-pub const tomorrow: Str = "2027-01-09"
-
-pub fn days_after(date: Str, days: Int) -> Text {
-  "{time.Date.parse(date)?.plus_days(days) else panic("it's a date")}"
 }
 
 // Each shop's copies in a day's plan.
