@@ -6,9 +6,9 @@ import server/request_search
 import server/scenarios { Reply, TestClient, anonymous, wait }
 import server/two_worlds
 import ./scenes {
-  close_week, correct, count, declare, deliver, dispatch, last_week, new_shop, office, order,
-  saturday, set_price, shut, signed_in, sunday, supplied_shop, test_keys, today, tomorrow, transfer,
-  with_server,
+  boxing_day, close_week, correct, count, declare, deliver, dispatch, last_saturday, last_sunday,
+  last_week, new_shop, office, order, set_price, shut, signed_in, supplied_shop, test_keys, today,
+  tomorrow, transfer, with_server,
 }
 
 with scenarios
@@ -32,9 +32,10 @@ test "each role does its own work, and the office may do anyone's" {
     declared = `{"declared":{"2027-01-03":1}}`
     expect let_in(all, "POST", "/shops", `{"name":"Pier","starting_copies":5}`) == "office"
     expect let_in(all, "PUT", "/shops/1/shut-days", `{}`) == "seller office"
-    expect let_in(all, "PUT", "/shops/1/orders/{sunday}", `{"copies":9}`) == "office"
-    expect let_in(all, "DELETE", "/shops/1/orders/{sunday}") == "office"
-    expect let_in(all, "PUT", "/shops/1/deliveries/{sunday}", `{"copies":9}`) == "driver office"
+    expect let_in(all, "PUT", "/shops/1/orders/{last_sunday}", `{"copies":9}`) == "office"
+    expect let_in(all, "DELETE", "/shops/1/orders/{last_sunday}") == "office"
+    expect let_in(all, "PUT", "/shops/1/deliveries/{last_sunday}", `{"copies":9}`)
+      == "driver office"
     expect let_in(all, "POST", "/shops/1/transfers", moved) == "driver office"
     expect let_in(all, "GET", "/shops/1/transfers") == "seller driver office"
     expect let_in(all, "POST", "/shops/1/bundles", declared) == "seller depot office"
@@ -55,7 +56,7 @@ test "each role does its own work, and the office may do anyone's" {
     expect let_in(all, "GET", "/accounts") == "office"
 
     everyone = "seller driver depot office"
-    expect let_in(all, "GET", "/delivery-plans/{sunday}") == everyone
+    expect let_in(all, "GET", "/delivery-plans/{last_sunday}") == everyone
     expect let_in(all, "GET", "/shops/1/orders") == everyone
     for path in [
       "/shops", "/shops/1", "/issues", "/shops/1/recommendations", "/shops/1/shut-days",
@@ -69,20 +70,20 @@ fn set_up_shop(name: Str) -> Customer {
   shop = supplied_shop(name)
   seller = signed_in(name, "seller", shop)
   for role in ["driver", "depot", "office"] { _ = signed_in(role, role) }
-  _ = transfer(shop, supplied_shop("{name}'s neighbor"), sunday, 1)
+  _ = transfer(shop, supplied_shop("{name}'s neighbor"), last_sunday, 1)
   declared = seller.post("/shops/{shop}/bundles", `{"declared":{"2027-01-02":3,"2027-01-03":2}}`)
-  _ = correct(shop, declared.int_at("id"), [(saturday, 4), (sunday, 2)], by: seller)
-  _ = count(shop, declared.int_at("id"), [(saturday, 3), (sunday, 1)])
+  _ = correct(shop, declared.int_at("id"), [(last_saturday, 4), (last_sunday, 2)], by: seller)
+  _ = count(shop, declared.int_at("id"), [(last_saturday, 3), (last_sunday, 1)])
 
   // This one stays uncounted, so that a generated request can correct it.
-  _ = correct(shop, declare(shop, [(sunday, 1)]).int_at("id"), [(sunday, 2)], by: seller)
+  _ = correct(shop, declare(shop, [(last_sunday, 1)]).int_at("id"), [(last_sunday, 2)], by: seller)
 
   _ = close_week(shop, last_week)
   days = `{"weekdays":["monday"],"periods":[{"from":"2027-01-12","to":"2027-01-13"}]}`
   _ = seller.put("/shops/{shop}/shut-days", days)
-  _ = order(shop, "2027-01-09", 4)
-  _ = set_price("2027-01-09", "0.80")
-  _ = dispatch("2027-01-09")
+  _ = order(shop, tomorrow, 4)
+  _ = set_price(tomorrow, "0.80")
+  _ = dispatch(tomorrow)
   _ = seller.get("/shops/{shop}/bills/2026-12-28")
   _ = seller.get("/delivery-plans/2027-01-10")
   Customer {
@@ -164,14 +165,14 @@ test "nothing that a seller is sent depends on another shop's figures" {
   two_worlds.run(with_server, worlds => {
     (kiosk, station, pier) = (supplied_shop("Kiosk"), supplied_shop("Station"), new_shop("Pier"))
     (kim, sam) = (signed_in("kim", "seller", kiosk), signed_in("sam", "seller", station))
-    expect transfer(station, kiosk, sunday, 1).status() == 201
-    _ = set_price("2026-12-26", "0.80")
+    expect transfer(station, kiosk, last_sunday, 1).status() == 201
+    _ = set_price(boxing_day, "0.80")
 
     _ = worlds.secretly_either(
       owner: kim,
       outsiders: [sam, anonymous()],
-      () => trade(kiosk, pier, sunday, 30, "2026-12-28"),
-      () => trade(kiosk, pier, "2026-12-26", 70, "2026-12-21"),
+      () => trade(kiosk, pier, last_sunday, 30, last_week),
+      () => trade(kiosk, pier, boxing_day, 70, "2026-12-21"),
     )
 
     expect sam.post("/shops/{station}/bundles", `{"declared":{"2027-01-03":4}}`).status() == 201
@@ -201,10 +202,10 @@ test "nothing that a seller is sent depends on another shop's figures" {
 fn trade(shop: Int, neighbor: Int, issue: Str, copies: Int, week: Str) -> Reply {
   expect deliver(shop, issue, copies).status() == 204
   expect transfer(shop, neighbor, issue, copies / 10).status() == 201
-  bundle = declare(shop, [(issue, copies / 2), (saturday, copies % 3)]).int_at("id")
-  expect correct(shop, bundle, [(issue, copies / 3), (saturday, copies % 3)]).status() == 200
+  bundle = declare(shop, [(issue, copies / 2), (last_saturday, copies % 3)]).int_at("id")
+  expect correct(shop, bundle, [(issue, copies / 3), (last_saturday, copies % 3)]).status() == 200
   expect count(shop, bundle, [(issue, copies / 5)]).status() == 200
-  for date in ["2027-01-09", "2027-01-16"] { expect order(shop, date, copies).status() == 200 }
+  for date in [tomorrow, "2027-01-16"] { expect order(shop, date, copies).status() == 200 }
   expect shut(shop, periods: [(week, none)]).status() == 200
   close_week(shop, week)
 }
@@ -289,14 +290,14 @@ test "whatever a seller sends many of at once, each is done or refused, and nobo
   with_server(() => {
     (kiosk, station) = (supplied_shop("Kiosk"), supplied_shop("Station"))
     (kim, driver) = (signed_in("kim", "seller", kiosk), signed_in("dan", "driver"))
-    _ = declare(kiosk, [(saturday, 1)])
-    alone = time_of(() => deliver(station, sunday, 11, by: driver))
+    _ = declare(kiosk, [(last_saturday, 1)])
+    alone = time_of(() => deliver(station, last_sunday, 11, by: driver))
 
     (statuses, amid_flood) = tasks.all(
       () => tasks.map_index(60, _ => kim.call(method, path, body).status()),
       () => {
         wait(alone)
-        time_of(() => deliver(station, sunday, 12, by: driver))
+        time_of(() => deliver(station, last_sunday, 12, by: driver))
       },
     )
 

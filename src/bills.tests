@@ -2,8 +2,8 @@ import keys { KeyChecks }
 import tasks
 import server/scenarios { becomes_true, consistently, kill, start }
 import ./scenes {
-  bill, close_week, count, declare, deliver, last_week, move_clock_to, office, saturday, set_price,
-  signed_in, sunday, supplied_shop, test_keys, this_week, transfer, with_server,
+  bill, close_week, count, declare, deliver, last_saturday, last_sunday, last_week, move_clock_to,
+  office, set_price, signed_in, supplied_shop, test_keys, this_week, transfer, with_server,
 }
 
 with scenarios
@@ -12,7 +12,7 @@ with Keys, KeyChecks = test_keys()
 test "a bill charges its week's issues, less their returns" {
   with_server(() => {
     shop = supplied_shop()
-    _ = declare(shop, [(saturday, 5), (sunday, 2)])
+    _ = declare(shop, [(last_saturday, 5), (last_sunday, 2)])
     _ = set_price("2027-01-04", "0.90")
     _ = deliver(shop, "2027-01-04", 30)
 
@@ -33,7 +33,7 @@ test "a late return goes on the next bill, at the price that was charged" {
     move_clock_to("2027-01-11")
     _ = set_price("2027-01-10", "2.00")
     _ = deliver(shop, "2027-01-10", 10)
-    _ = declare(shop, [(sunday, 4), ("2027-01-10", 1)])
+    _ = declare(shop, [(last_sunday, 4), ("2027-01-10", 1)])
 
     next = close_week(shop, this_week)
     expect next.json_at("lines.0")
@@ -46,11 +46,11 @@ test "a late return goes on the next bill, at the price that was charged" {
 test "a late count or transfer takes credit back on the next bill" {
   with_server(() => {
     (kiosk, station) = (supplied_shop("Kiosk"), supplied_shop("Station"))
-    bundle = declare(kiosk, [(saturday, 5), (sunday, 8)]).int_at("id")
+    bundle = declare(kiosk, [(last_saturday, 5), (last_sunday, 8)]).int_at("id")
     closed = close_week(kiosk, last_week)
     move_clock_to("2027-01-11")
-    _ = count(kiosk, bundle, [(saturday, 3), (sunday, 8)])
-    _ = transfer(kiosk, station, sunday, 6)
+    _ = count(kiosk, bundle, [(last_saturday, 3), (last_sunday, 8)])
+    _ = transfer(kiosk, station, last_sunday, 6)
 
     next = close_week(kiosk, this_week)
     expect next.json_at("lines.0")
@@ -65,15 +65,15 @@ test "a billed price can't change, even if the delivery is taken back" {
   with_server(() => {
     shop = supplied_shop()
     _ = close_week(shop, last_week)
-    expect deliver(shop, sunday, 0).status() == 204
-    expect set_price(sunday, "9.00").status() == 409
+    expect deliver(shop, last_sunday, 0).status() == 204
+    expect set_price(last_sunday, "9.00").status() == 409
   })
 }
 
 test "only a week that's over and still open can be closed" {
   with_server(() => {
     shop = supplied_shop()
-    expect close_week(shop, saturday).status() == 400
+    expect close_week(shop, last_saturday).status() == 400
     expect close_week(shop, this_week).text_at("code") == "not_over"
     expect close_week(shop, last_week).status() == 201
     expect close_week(shop, "2026-12-21").text_at("code") == "already_closed"
@@ -85,7 +85,7 @@ test "a return that races two closings is credited on exactly one bill" {
   with_server(() => {
     shop = supplied_shop()
     replies = tasks.map_index(3, index => {
-      if index == 1 { declare(shop, [(sunday, 4)]) } else { close_week(shop, last_week) }
+      if index == 1 { declare(shop, [(last_sunday, 4)]) } else { close_week(shop, last_week) }
     })
 
     expect replies.map(reply => reply.status()).sorted() == [201, 201, 409]

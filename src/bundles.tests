@@ -4,8 +4,8 @@ import tasks
 import server/scenarios
 import server/test_db
 import ./scenes {
-  correct, count, declare, deliver, figures, new_shop, office, saturday, set_price, signed_in,
-  sunday, supplied_shop, test_keys, today, tomorrow, transfer, with_server,
+  correct, count, declare, deliver, figures, last_saturday, last_sunday, new_shop, office,
+  set_price, signed_in, supplied_shop, test_keys, today, tomorrow, transfer, with_server,
 }
 
 with scenarios
@@ -27,7 +27,11 @@ test "bundles and a transfer that arrive at once leave no more credited than was
   with_server(() => {
     (kiosk, station) = (supplied_shop("Kiosk"), supplied_shop("Station"))
     replies = tasks.map_index(3, index => {
-      if index == 0 { transfer(kiosk, station, sunday, 3) } else { declare(kiosk, [(sunday, 6)]) }
+      if index == 0 {
+        transfer(kiosk, station, last_sunday, 3)
+      } else {
+        declare(kiosk, [(last_sunday, 6)])
+      }
     })
 
     expect replies.all(reply => reply.status() == 201)
@@ -39,10 +43,10 @@ test "a bundle with one bad line is refused whole" {
   with_server(() => {
     shop = supplied_shop()
     _ = set_price(tomorrow, "0.80")
-    expect declare(shop, [(saturday, 1), ("2027-01-01", 1)]).text_at("code") == "no_such_issue"
-    expect declare(shop, [(saturday, 1), (tomorrow, 1)]).text_at("code") == "future_issue"
-    expect declare(shop, [(saturday, 1), (sunday, -1)]).status() == 400
-    expect declare(shop, [(saturday, 1), (saturday, 2)]).status() == 400
+    expect declare(shop, [(last_saturday, 1), ("2027-01-01", 1)]).text_at("code") == "no_such_issue"
+    expect declare(shop, [(last_saturday, 1), (tomorrow, 1)]).text_at("code") == "future_issue"
+    expect declare(shop, [(last_saturday, 1), (last_sunday, -1)]).status() == 400
+    expect declare(shop, [(last_saturday, 1), (last_saturday, 2)]).status() == 400
     expect declare(shop, []).status() == 400
     expect figures(shop, "returned") == [0, 0]
     expect office().get("/shops/{shop}/bundles").int_at("items.size") == 0
@@ -81,8 +85,8 @@ test "a bundle that's sent again with its key is credited once, even if a reply 
 test "the depot's count replaces its bundle's declaration, and no other" {
   with_server(() => {
     shop = supplied_shop()
-    _ = declare(shop, [(saturday, 1)])
-    path = "/shops/{shop}/bundles/{declare(shop, [(saturday, 5)]).int_at("id")}/count"
+    _ = declare(shop, [(last_saturday, 1)])
+    path = "/shops/{shop}/bundles/{declare(shop, [(last_saturday, 5)]).int_at("id")}/count"
     found = `{"counted":{"2027-01-03":4}}`
     expect signed_in("sam", "seller", shop).put(path, found).status() == 403
 
@@ -96,11 +100,11 @@ test "the depot's count replaces its bundle's declaration, and no other" {
 test "the latest count stands, even after one that found nothing" {
   with_server(() => {
     shop = supplied_shop()
-    bundle = declare(shop, [(saturday, 5)]).int_at("id")
+    bundle = declare(shop, [(last_saturday, 5)]).int_at("id")
     expect count(shop, bundle, []).json_at("counted") == `{}`
     expect count(shop, bundle, []).status() == 200 and figures(shop, "credited") == [0, 0]
 
-    statuses = tasks.map_index(2, _ => count(shop, bundle, [(saturday, 6)]).status())
+    statuses = tasks.map_index(2, _ => count(shop, bundle, [(last_saturday, 6)]).status())
     expect statuses == [200, 200] and figures(shop, "credited") == [0, 6]
   })
 }
@@ -108,8 +112,8 @@ test "the latest count stands, even after one that found nothing" {
 test "a bundle can't be reached through another shop" {
   with_server(() => {
     (kiosk, station) = (supplied_shop("Kiosk"), supplied_shop("Station"))
-    bundle = declare(kiosk, [(saturday, 5)]).int_at("id")
-    expect count(station, bundle, [(saturday, 6)]).status() == 404
+    bundle = declare(kiosk, [(last_saturday, 5)]).int_at("id")
+    expect count(station, bundle, [(last_saturday, 6)]).status() == 404
     expect office().get("/shops/{station}/bundles/{bundle}").status() == 404
   })
 }
@@ -117,16 +121,16 @@ test "a bundle can't be reached through another shop" {
 test "an issue can be declared in a hundred of a shop's bundles, and no more" {
   with_server(() => {
     (kiosk, station) = (supplied_shop("Kiosk"), supplied_shop("Station"))
-    expect deliver(kiosk, saturday, 200).status() == 204
-    for _ in 0..100 { expect declare(kiosk, [(saturday, 1)]).status() == 201 }
+    expect deliver(kiosk, last_saturday, 200).status() == 204
+    for _ in 0..100 { expect declare(kiosk, [(last_saturday, 1)]).status() == 201 }
 
-    expect declare(kiosk, [(sunday, 1), (saturday, 1)]).status() == 409
+    expect declare(kiosk, [(last_sunday, 1), (last_saturday, 1)]).status() == 409
     expect figures(kiosk, "credited") == [0, 100]
-    expect declare(station, [(saturday, 1)]).status() == 201
+    expect declare(station, [(last_saturday, 1)]).status() == 201
 
     // The depot can still count whatever comes back.
-    bundle = declare(kiosk, [(sunday, 1)]).int_at("id")
-    expect count(kiosk, bundle, [(sunday, 1), (saturday, 7)]).status() == 200
+    bundle = declare(kiosk, [(last_sunday, 1)]).int_at("id")
+    expect count(kiosk, bundle, [(last_sunday, 1), (last_saturday, 7)]).status() == 200
     expect figures(kiosk, "credited") == [1, 107]
   })
 }
@@ -143,8 +147,8 @@ test "whatever a seller keeps sending, the database stops growing" (
   with_server(() => {
     shop = supplied_shop()
     seller = signed_in("sam", "seller", shop)
-    var lines = json.object().put(saturday, of_saturday)
-    if of_sunday is some(copies) { lines = lines.put(sunday, copies) }
+    var lines = json.object().put(last_saturday, of_saturday)
+    if of_sunday is some(copies) { lines = lines.put(last_sunday, copies) }
     body = json.object().object("declared", lines).finish()
 
     var sizes = List<Int>()

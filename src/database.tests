@@ -5,8 +5,8 @@ import server/scenarios
 import server/test_db
 import ./scenes {
   boxing_day, close_week, correct, declarations, declare, deliver, dispatch, earlier, figures,
-  last_week, new_shop, office, order, saturday, set_price, sunday, supplied_shop, test_keys,
-  transfer, week_after, with_database, with_server, with_three_shops,
+  last_saturday, last_sunday, last_week, new_shop, office, order, set_price, supplied_shop,
+  test_keys, this_week, transfer, with_database, with_server, with_three_shops,
 }
 
 with scenarios
@@ -29,8 +29,8 @@ fn refusal_of(statement: Sql) -> Text {
 fn with_billed_shop(scene: fn()) {
   with_server(() => {
     shop = supplied_shop()
-    expect declare(shop, [(sunday, 2)]).status() == 201
-    expect transfer(shop, supplied_shop("Station"), sunday, 1).status() == 201
+    expect declare(shop, [(last_sunday, 2)]).status() == 201
+    expect transfer(shop, supplied_shop("Station"), last_sunday, 1).status() == 201
     expect close_week(shop, "2026-12-21").int_at("lines.size") == 0
     expect close_week(shop, last_week).int_at("lines.size") == 2
     scene()
@@ -73,21 +73,21 @@ fn refusal_of_bill(shop: Int, week: Str, charged: Int, credited: Int) -> Text {
 test "the database holds credits to charges, and charges to stock, while stock is unbilled" {
   with_billed_shop(() => {
     // The kiosk has been charged for 9 copies and credited for 2. The station has 11, and no bill.
-    (kiosk, station, next_week) = (1, 2, "2027-01-04")
-    expect declare(kiosk, [(sunday, 20)]).status() == 201
+    (kiosk, station) = (1, 2)
+    expect declare(kiosk, [(last_sunday, 20)]).status() == 201
 
     for (charged, credited) in [(0, 8), (-8, 0), (0, -3)] {
-      expect refusal_of_bill(kiosk, next_week, charged, credited)
+      expect refusal_of_bill(kiosk, this_week, charged, credited)
         .contains("credits_stay_within_charges")
     }
 
     // Neither a later bill's charges nor another shop's can cover a credit.
     expect refusal_of_bill(kiosk, "2026-12-14", 0, 1).contains("credits_stay_within_charges")
-    expect refusal_of_bill(station, next_week, 0, 1).contains("credits_stay_within_charges")
+    expect refusal_of_bill(station, this_week, 0, 1).contains("credits_stay_within_charges")
 
-    expect refusal_of_bill(kiosk, next_week, 1, 8).contains("charges_stay_within_stock")
-    expect refusal_of_bill(kiosk, next_week, 0, 7) == "it was saved"
-    expect refusal_of_bill(station, next_week, 11, 11) == "it was saved"
+    expect refusal_of_bill(kiosk, this_week, 1, 8).contains("charges_stay_within_stock")
+    expect refusal_of_bill(kiosk, this_week, 0, 7) == "it was saved"
+    expect refusal_of_bill(station, this_week, 11, 11) == "it was saved"
   })
 }
 
@@ -104,13 +104,14 @@ fn delivered_issues() -> List<Text> {
 test "an issue is marked by its first delivered copy, for good" {
   with_server(() => {
     shop = new_shop()
-    for issue in [saturday, sunday] { _ = set_price(issue, "0.80") }
-    expect deliver(shop, sunday, 0).status() == 204
-      and declare(shop, [(saturday, 3)]).status() == 201
+    for issue in [last_saturday, last_sunday] { _ = set_price(issue, "0.80") }
+    expect deliver(shop, last_sunday, 0).status() == 204
+      and declare(shop, [(last_saturday, 3)]).status() == 201
     expect delivered_issues().is_empty()
 
-    expect deliver(shop, sunday, 1).status() == 204 and deliver(shop, sunday, 0).status() == 204
-    expect delivered_issues() == [sunday]
+    expect deliver(shop, last_sunday, 1).status() == 204
+      and deliver(shop, last_sunday, 0).status() == 204
+    expect delivered_issues() == [last_sunday]
     expect refusal_of("update issue set was_delivered = false").contains("delivered_mark_is_final")
   })
 }
@@ -150,7 +151,8 @@ test "an older database's bundle has no corrections, and can be corrected" {
     before = office().get("/shops/1/bundles/1")
     expect before.json_at("declared") == `{"2027-01-02":16}` and not before.contains("corrected_at")
     expect earlier(before).is_empty()
-    expect correct(1, 1, [(saturday, 6)]).contains("corrected_at") and figures(1, "returned") == [6]
+    expect correct(1, 1, [(last_saturday, 6)]).contains("corrected_at")
+      and figures(1, "returned") == [6]
     expect declarations(1, 1) == [`{"2027-01-02":16}`, `{"2027-01-02":6}`]
   })
 }
@@ -158,8 +160,8 @@ test "an older database's bundle has no corrections, and can be corrected" {
 test "the database refuses to lose a declaration" {
   with_server(() => {
     shop = supplied_shop()
-    bundle = declare(shop, [(sunday, 2)]).int_at("id")
-    expect correct(shop, bundle, [(sunday, 0)]).status() == 200
+    bundle = declare(shop, [(last_sunday, 2)]).int_at("id")
+    expect correct(shop, bundle, [(last_sunday, 0)]).status() == 200
 
     expect refusal_of("delete from bundle_line").contains("declaration_is_kept")
     expect refusal_of("update bundle_line set issue = '2027-01-02'")
@@ -186,7 +188,7 @@ test "the database refuses any change to a dispatch once a copy has been deliver
   with_three_shops((a, b, _) => {
     _ = order(b, boxing_day, 0)
     expect dispatch(boxing_day).status() == 200 and new_shop("D") == 4
-    for issue in [boxing_day, week_after] { expect deliver(a, issue, 1).status() == 204 }
+    for issue in [boxing_day, last_saturday] { expect deliver(a, issue, 1).status() == 204 }
 
     expect refusal_of("update dispatch set print_run = 99").contains("dispatch_is_final")
     expect refusal_of("update share set basis = 'sales'").contains("share_is_final")

@@ -3,8 +3,8 @@ import keys { KeyChecks }
 import tasks
 import server/scenarios { Reply, TestClient, kill, start }
 import ./scenes {
-  deliver, dispatch, figures, move_clock_to, office, signed_in, sunday, supplied_shop, test_keys,
-  tomorrow, transfer, with_issues, with_server,
+  deliver, dispatch, figures, last_sunday, move_clock_to, office, signed_in, supplied_shop,
+  test_keys, tomorrow, transfer, with_issues, with_server,
 }
 
 with scenarios
@@ -14,8 +14,8 @@ test "a driver's second figure for a delivery replaces the first" {
   with_server(() => {
     shop = supplied_shop()
     (driver, seller) = (signed_in("dan", "driver"), signed_in("sam", "seller", shop))
-    expect driver.put("/shops/{shop}/deliveries/{sunday}", `{"copies":12}`).status() == 204
-    expect seller.put("/shops/{shop}/deliveries/{sunday}", `{"copies":0}`).status() == 403
+    expect driver.put("/shops/{shop}/deliveries/{last_sunday}", `{"copies":12}`).status() == 204
+    expect seller.put("/shops/{shop}/deliveries/{last_sunday}", `{"copies":0}`).status() == 403
     expect figures(shop, "received") == [12, 20]
     expect seller.get("/shops/{shop}/issues").json_at("items.0.price") == "1.50"
   })
@@ -24,9 +24,9 @@ test "a driver's second figure for a delivery replaces the first" {
 test "a delivery needs a shop, an issue and a number of copies" {
   with_server(() => {
     shop = supplied_shop()
-    expect deliver(shop + 1, sunday, 5).status() == 404
+    expect deliver(shop + 1, last_sunday, 5).status() == 404
     expect deliver(shop, "2027-01-01", 5).text_at("code") == "no_such_issue"
-    expect deliver(shop, sunday, -1).status() == 400
+    expect deliver(shop, last_sunday, -1).status() == 400
     expect figures(shop, "received") == [10, 20]
   })
 }
@@ -56,7 +56,7 @@ test "copies of an issue can't be delivered until the day before its date" {
 test "a transfer moves copies from one shop to another, and both see it" {
   with_server(() => {
     (kiosk, station) = (supplied_shop("Kiosk"), supplied_shop("Station"))
-    expect transfer(kiosk, station, sunday, 4).status() == 201
+    expect transfer(kiosk, station, last_sunday, 4).status() == 201
     expect figures(kiosk, "received") == [6, 20] and figures(station, "received") == [14, 20]
     for shop in [kiosk, station] {
       seller = signed_in("sam", "seller", shop)
@@ -68,13 +68,13 @@ test "a transfer moves copies from one shop to another, and both see it" {
 test "a transfer needs another shop, and copies that were there" {
   with_server(() => {
     (kiosk, station) = (supplied_shop("Kiosk"), supplied_shop("Station"))
-    expect transfer(kiosk, kiosk, sunday, 1).status() == 404
-    expect transfer(kiosk, 99, sunday, 1).status() == 404
-    expect transfer(kiosk, station, sunday, 0).status() == 400
-    expect transfer(kiosk, station, sunday, 11).text_at("code") == "not_enough_copies"
+    expect transfer(kiosk, kiosk, last_sunday, 1).status() == 404
+    expect transfer(kiosk, 99, last_sunday, 1).status() == 404
+    expect transfer(kiosk, station, last_sunday, 0).status() == 400
+    expect transfer(kiosk, station, last_sunday, 11).text_at("code") == "not_enough_copies"
 
-    expect transfer(kiosk, station, sunday, 6).status() == 201
-    expect deliver(kiosk, sunday, 5).text_at("code") == "not_enough_copies"
+    expect transfer(kiosk, station, last_sunday, 6).status() == 201
+    expect deliver(kiosk, last_sunday, 5).text_at("code") == "not_enough_copies"
     expect figures(kiosk, "received") == [4, 20] and figures(station, "received") == [16, 20]
   })
 }
@@ -82,14 +82,14 @@ test "a transfer needs another shop, and copies that were there" {
 test "drivers who act at once can't move the same copies twice" {
   with_server(() => {
     (kiosk, station) = (supplied_shop("Kiosk"), supplied_shop("Station"))
-    statuses = tasks.map_index(3, _ => transfer(kiosk, station, sunday, 4).status())
+    statuses = tasks.map_index(3, _ => transfer(kiosk, station, last_sunday, 4).status())
     expect statuses.sorted() == [201, 201, 409]
     expect figures(kiosk, "received") == [2, 20] and figures(station, "received") == [18, 20]
   })
 }
 
 fn transfer_with_key(driver: TestClient, key: Str, copies: Int) -> Reply {
-  body = json.object().put("to_shop_id", 2).put("issue", sunday).put("copies", copies).finish()
+  body = json.object().put("to_shop_id", 2).put("issue", last_sunday).put("copies", copies).finish()
   driver.with_header("idempotency-key", key).post("/shops/1/transfers", body)
 }
 

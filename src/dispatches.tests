@@ -5,8 +5,8 @@ import server/test_db
 import ./database
 import ./scenes {
   bases, boxing_day, close_week, correct, count, days_after, deadlock, declare, deliver, dispatch,
-  last_week, move_clock_to, new_shop, office, order, plan, set_price, shut, signed_in, sunday,
-  test_keys, today, tomorrow, transfer, week_after, with_database, with_issues, with_server,
+  last_saturday, last_sunday, last_week, move_clock_to, new_shop, office, order, plan, set_price,
+  shut, signed_in, test_keys, today, tomorrow, transfer, with_database, with_issues, with_server,
   with_three_shops, withdraw,
 }
 
@@ -28,7 +28,7 @@ test "each dispatch of an issue shares out its print run afresh" {
 
     expect dispatch(boxing_day, 30).status() == 200
     expect plan(boxing_day) == [15, 8, 7] and totals(boxing_day) == [30, 40, 30, 0]
-    expect plan(week_after) == [20, 10, 10]
+    expect plan(last_saturday) == [20, 10, 10]
     expect dispatch(boxing_day, 2).status() == 200 and plan(boxing_day) == [1, 1, 0]
     expect dispatch(boxing_day).status() == 200
     expect plan(boxing_day) == [20, 10, 10] and totals(boxing_day) == [40, 40, 40, 0]
@@ -59,24 +59,24 @@ test "a plan stays as it was dispatched, and the first delivered copy makes that
   with_three_shops((a, b, c) => {
     _ = deliver(a, boxing_day, 20)
     bundle = declare(a, [(boxing_day, 2)]).int_at("id")
-    expect dispatch(week_after).status() == 200 and plan(week_after) == [19, 10, 10]
+    expect dispatch(last_saturday).status() == 200 and plan(last_saturday) == [19, 10, 10]
 
     _ = count(a, bundle, [(boxing_day, 10)])
     _ = shut(b, ["saturday"])
     _ = new_shop("D", 5)
-    expect plan(week_after) == [19, 10, 10, 0] and bases(week_after) == ["sales"; 4]
+    expect plan(last_saturday) == [19, 10, 10, 0] and bases(last_saturday) == ["sales"; 4]
 
-    expect deliver(c, week_after, 0).status() == 204
-    expect dispatch(week_after).status() == 200 and plan(week_after) == [15, 0, 10, 5]
+    expect deliver(c, last_saturday, 0).status() == 204
+    expect dispatch(last_saturday).status() == 200 and plan(last_saturday) == [15, 0, 10, 5]
 
     for copies in [10, 0] {
-      expect deliver(c, week_after, copies).status() == 204
-      refused = dispatch(week_after, 3)
+      expect deliver(c, last_saturday, copies).status() == 204
+      refused = dispatch(last_saturday, 3)
       expect refused.status() == 409 and refused.text_at("code") == "already_delivered"
-      expect dispatch(week_after).status() == 409
+      expect dispatch(last_saturday).status() == 409
     }
 
-    expect plan(week_after) == [15, 0, 10, 5] and totals(week_after) == [30, 30, 30, 0]
+    expect plan(last_saturday) == [15, 0, 10, 5] and totals(last_saturday) == [30, 30, 30, 0]
     expect dispatch(boxing_day).status() == 409
     expect office().get("/dispatches/{boxing_day}").status() == 404
   })
@@ -102,14 +102,14 @@ test "a dispatch goes by all that's been recorded, however old the issue" {
 
 test "a dispatch needs an issue and a print run that's in range, but no shops" {
   with_server(() => {
-    _ = set_price(week_after, "0.80")
-    for print_run in [-1, 10_000_001] { expect dispatch(week_after, print_run).status() == 400 }
+    _ = set_price(last_saturday, "0.80")
+    for print_run in [-1, 10_000_001] { expect dispatch(last_saturday, print_run).status() == 400 }
     expect dispatch("2026-12-25").status() == 404
-    expect office().get("/dispatches/{week_after}").status() == 404
+    expect office().get("/dispatches/{last_saturday}").status() == 404
 
-    expect dispatch(week_after, 10_000_000).int_at("spare") == 10_000_000
+    expect dispatch(last_saturday, 10_000_000).int_at("spare") == 10_000_000
     _ = new_shop()
-    expect plan(week_after) == [0]
+    expect plan(last_saturday) == [0]
   })
 }
 
@@ -117,13 +117,13 @@ test "the shortfalls are the shops that were delivered less than their share" {
   with_three_shops((a, b, c) => {
     path = "/dispatches/{boxing_day}/shortfalls"
     expect office().get(path).status() == 404
-    for issue in [boxing_day, week_after] { _ = dispatch(issue) }
+    for issue in [boxing_day, last_saturday] { _ = dispatch(issue) }
     _ = new_shop("D")
     _ = deliver(a, boxing_day, 2)
     _ = deliver(b, boxing_day, 10)
 
     // Neither another issue nor copies that were passed on make up a delivery.
-    _ = deliver(c, week_after, 10)
+    _ = deliver(c, last_saturday, 10)
     expect transfer(b, c, boxing_day, 10).status() == 201
 
     first = office().get("{path}?limit=1")
@@ -221,7 +221,7 @@ test "whichever writes race a dispatch, none deadlocks, and only a delivery stop
     for shop in [a, b, c] { _ = deliver(shop, boxing_day, 20) }
 
     since = checkpoint()
-    replies = tasks.map_index(writes.size, index => writes[index].send(week_after))
+    replies = tasks.map_index(writes.size, index => writes[index].send(last_saturday))
     expect not since.was_logged(deadlock)
     for reply in replies {
       if reply.status() is 200..=204 { continue }
@@ -233,7 +233,7 @@ test "whichever writes race a dispatch, none deadlocks, and only a delivery stop
 
 // Other work, on what a dispatch of tomorrow's issue reads or beside what it writes.
 type Work =
-  | dispatch_day_after
+  | dispatch_january_10
   | correct_delivery(ShopId)
   | declare(ShopId)
   | transfer(ShopId)
@@ -244,10 +244,10 @@ type Workload = List<Work> where 8 <= it.size <= 12
 
 fn Work.send(self) -> Reply {
   match self {
-    :dispatch_day_after => dispatch("2027-01-10")
-    :correct_delivery(shop) => deliver(shop, week_after, 30)
-    :declare(shop) => declare(shop, [(week_after, 1), (sunday, 1)])
-    :transfer(shop) => transfer(shop, shop % 3 + 1, week_after, 1)
+    :dispatch_january_10 => dispatch("2027-01-10")
+    :correct_delivery(shop) => deliver(shop, last_saturday, 30)
+    :declare(shop) => declare(shop, [(last_saturday, 1), (last_sunday, 1)])
+    :transfer(shop) => transfer(shop, shop % 3 + 1, last_saturday, 1)
     :order(shop) => order(shop, tomorrow, 5)
     :close_week(shop) => close_week(shop, last_week)
   }
@@ -266,15 +266,20 @@ const count_tries: Sql = """
 test "whatever else is being written, a dispatch is done at its first try" (workload: Workload) {
   set_time_limit(5m)
   with_database(database.Migrations.steps, [count_tries], () => {
-    for issue in [week_after, sunday, tomorrow, "2027-01-10"] { _ = set_price(issue, "0.80") }
-    for _ in 0..3 { expect deliver(new_shop(), week_after, 20).status() == 204 }
+    for issue in [last_saturday, last_sunday, tomorrow, "2027-01-10"] {
+      _ = set_price(issue, "0.80")
+    }
+
+    for _ in 0..3 {
+      expect deliver(new_shop(), last_saturday, 20).status() == 204
+    }
 
     (status, _) = tasks.all(
       () => dispatch(tomorrow).status(),
       () => tasks.map_index(workload.size, index => workload[index].send().status()),
     )
 
-    dispatches = 1 + workload.count(work => work == :dispatch_day_after)
+    dispatches = 1 + workload.count(work => work == :dispatch_january_10)
     expect status == 200 and test_db.rows("select last_value from tries")[0][0] == "{dispatches}"
   })
 }

@@ -1,8 +1,8 @@
 import keys { KeyChecks }
 import server/scenarios
 import ./scenes {
-  close_week, correct, count, declare, deliver, last_week, new_shop, office, saturday, set_price,
-  signed_in, sunday, supplied_shop, test_keys, transfer, with_server,
+  close_week, correct, count, declare, deliver, last_saturday, last_sunday, last_week, new_shop,
+  office, set_price, signed_in, supplied_shop, test_keys, transfer, with_server,
 }
 
 with scenarios
@@ -35,11 +35,11 @@ test "a price or a date that's out of range is refused" {
 test "a price can't change while copies are charged at it" {
   with_server(() => {
     shop = supplied_shop()
-    expect set_price(sunday, "2.00").status() == 409
-    expect set_price(sunday, "1.50").status() == 200
+    expect set_price(last_sunday, "2.00").status() == 409
+    expect set_price(last_sunday, "1.50").status() == 200
 
-    expect deliver(shop, sunday, 0).status() == 204
-    expect set_price(sunday, "2.00").status() == 200
+    expect deliver(shop, last_sunday, 0).status() == 204
+    expect set_price(last_sunday, "2.00").status() == 200
   })
 }
 
@@ -48,12 +48,12 @@ test "the price of an issue that's been billed can't change, and the refusal say
   with_server(() => {
     shop = supplied_shop()
     expect close_week(shop, last_week).status() == 201
-    expect deliver(shop, sunday, copies).status() == 204
+    expect deliver(shop, last_sunday, copies).status() == 204
 
-    refused = set_price(sunday, "2.00")
+    refused = set_price(last_sunday, "2.00")
     expect refused.status() == 409 and refused.text_at("error").contains("has been billed")
     expect office().get("/issues").json_at("items.0.price") == "1.50"
-    expect set_price(sunday, "1.50").status() == 200
+    expect set_price(last_sunday, "1.50").status() == 200
   })
 }
 
@@ -61,9 +61,9 @@ test "whichever write names an issue that doesn't exist, it's told that date" (d
   set_time_limit(5m)
   with_server(() => {
     (shop, other, issue) = (supplied_shop(), new_shop(), "{date}")
-    if issue == saturday or issue == sunday { return }
-    bundle = declare(shop, [(sunday, 1)]).int_at("id")
-    lines: List<(Str, Int)> = [(sunday, 1), (issue, 1)]
+    if issue == last_saturday or issue == last_sunday { return }
+    bundle = declare(shop, [(last_sunday, 1)]).int_at("id")
+    lines: List<(Str, Int)> = [(last_sunday, 1), (issue, 1)]
     for refused in [
       deliver(shop, issue, 1),
       transfer(shop, other, issue, 1),
@@ -80,13 +80,13 @@ test "whatever became of an issue, a new price is taken, or refused for the true
   (first, is_closed, last) = (each(0, 5), each(false, true), each(0, 5))
   with_server(() => {
     shop = new_shop()
-    _ = set_price(sunday, "1.50")
-    _ = deliver(shop, sunday, first)
-    _ = declare(shop, [(sunday, 2)])
+    _ = set_price(last_sunday, "1.50")
+    _ = deliver(shop, last_sunday, first)
+    _ = declare(shop, [(last_sunday, 2)])
     if is_closed { _ = close_week(shop, last_week) }
-    _ = deliver(shop, sunday, last)
+    _ = deliver(shop, last_sunday, last)
 
-    reply = set_price(sunday, "2.00")
+    reply = set_price(last_sunday, "2.00")
     if is_closed and first > 0 {
       expect reply.status() == 409 and reply.text_at("error").contains("has been billed")
     } else if last > 0 {

@@ -2,8 +2,8 @@ import keys { KeyChecks }
 import tasks
 import server/scenarios { Reply, checkpoint }
 import ./scenes {
-  close_week, correct, count, deadlock, declare, deliver, figures, last_week, new_shop, saturday,
-  set_price, sunday, supplied_shop, test_keys, transfer, with_server,
+  close_week, correct, count, deadlock, declare, deliver, figures, last_saturday, last_sunday,
+  last_week, new_shop, set_price, supplied_shop, test_keys, transfer, with_server,
 }
 
 with scenarios
@@ -14,7 +14,7 @@ test "transfers that cross don't hold each other up" {
     shops = [supplied_shop("Kiosk"), supplied_shop("Station")]
     since = checkpoint()
     statuses = tasks.map_index(4, turn => {
-      transfer(shops[turn % 2], shops[1 - turn % 2], sunday, 1).status()
+      transfer(shops[turn % 2], shops[1 - turn % 2], last_sunday, 1).status()
     })
 
     expect not since.was_logged(deadlock)
@@ -24,7 +24,7 @@ test "transfers that cross don't hold each other up" {
 
 test "bundles that list their issues in different orders don't hold each other up" {
   with_server(() => {
-    (shop, lines) = (supplied_shop(), [(saturday, 1), (sunday, 2)])
+    (shop, lines) = (supplied_shop(), [(last_saturday, 1), (last_sunday, 2)])
     since = checkpoint()
     statuses = tasks.map_index(4, turn => {
       declare(shop, if turn % 2 == 0 { copy lines[..] } else { lines.reversed() }).status()
@@ -35,7 +35,7 @@ test "bundles that list their issues in different orders don't hold each other u
   })
 }
 
-const dates: [Str; 3] = ["2027-01-01", saturday, sunday]
+const dates: [Str; 3] = ["2027-01-01", last_saturday, last_sunday]
 
 type ShopId = Int where 1 <= it <= 3
 type IssueNumber = Int where 0 <= it < 3

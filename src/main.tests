@@ -5,7 +5,7 @@ import keys { KeyChecks }
 import server/scenarios { Reply, becomes_true, day, move_clock, wait }
 import ./scenes {
   bill, close_week, contents_json, correct, count, days_after, declarations, declare, deliver,
-  dispatch, expect_conflict, move_clock_to, new_shop, office, order, set_price, shut, sunday,
+  dispatch, expect_conflict, last_sunday, move_clock_to, new_shop, office, order, set_price, shut,
   supplied_shop, test_keys, this_week, transfer, with_server, withdraw,
 }
 
@@ -457,7 +457,7 @@ test "whatever fails as a week closes, its bill is whole and nothing is billed a
   set_time_limit(5m)
   with_server(() => {
     shop = supplied_shop()
-    _ = declare(shop, [(sunday, 4)])
+    _ = declare(shop, [(last_sunday, 4)])
     simulate(() => {
       move_clock_to("2027-01-13")
       wait(3s)

@@ -1,9 +1,9 @@
 import keys { KeyChecks }
 import server/scenarios
 import ./scenes {
-  bases, boxing_day, close_week, count, december_27, declare, deliver, dispatch, move_clock_to,
-  new_shop, office, order, plan, quantity, saturday, set_price, shut, signed_in, sunday,
-  supplied_shop, test_keys, tomorrow, transfer, week_after, with_server, with_three_shops, withdraw,
+  bases, boxing_day, close_week, count, december_27, declare, deliver, dispatch, last_saturday,
+  last_sunday, move_clock_to, new_shop, office, order, plan, quantity, set_price, shut, signed_in,
+  supplied_shop, test_keys, tomorrow, transfer, with_server, with_three_shops, withdraw,
 }
 
 with scenarios
@@ -12,10 +12,10 @@ with Keys, KeyChecks = test_keys()
 test "each weekday follows its own sales, as the depot corrects them" {
   with_server(() => {
     shop = supplied_shop()
-    bundle = declare(shop, [(saturday, 0), (sunday, 6)]).int_at("id")
+    bundle = declare(shop, [(last_saturday, 0), (last_sunday, 6)]).int_at("id")
     expect ["friday", "saturday", "sunday"].map(name => quantity(shop, name)) == [20, 24, 12]
 
-    _ = count(shop, bundle, [(sunday, 2)])
+    _ = count(shop, bundle, [(last_sunday, 2)])
     expect ["friday", "saturday", "sunday"].map(name => quantity(shop, name)) == [20, 24, 14]
   })
 }
@@ -38,17 +38,18 @@ test "a missed delivery leaves the quantity as it was, even if a few copies were
     _ = declare(kiosk, [("2026-12-26", 10)])
     expect quantity(kiosk, "saturday") == 41
 
-    expect deliver(kiosk, saturday, 0).status() == 204 and quantity(kiosk, "saturday") == 41
-    expect transfer(station, kiosk, saturday, 5).status() == 201
-    expect declare(kiosk, [(saturday, 2)]).status() == 201 and quantity(kiosk, "saturday") == 41
+    expect deliver(kiosk, last_saturday, 0).status() == 204 and quantity(kiosk, "saturday") == 41
+    expect transfer(station, kiosk, last_saturday, 5).status() == 201
+    expect declare(kiosk, [(last_saturday, 2)]).status() == 201
+      and quantity(kiosk, "saturday") == 41
   })
 }
 
 test "the plan has each shop's next delivery, and shows a seller only their own" {
   with_server(() => {
     (kiosk, station) = (supplied_shop("Kiosk"), supplied_shop("Station"))
-    _ = declare(kiosk, [(saturday, 0), (sunday, 9)])
-    _ = declare(station, [(saturday, 10)])
+    _ = declare(kiosk, [(last_saturday, 0), (last_sunday, 9)])
+    _ = declare(station, [(last_saturday, 10)])
 
     (driver, path) = (signed_in("dan", "driver"), "/delivery-plans/2027-01-09")
     first = driver.get("{path}?limit=1")
@@ -108,7 +109,7 @@ test "a firm order takes the place of a shop's quantity on that day, even if it'
     _ = order(a, boxing_day, 0)
     _ = order(c, boxing_day, 12)
     expect plan(boxing_day) == [0, 10, 12] and bases(boxing_day) == ["order", "sales", "order"]
-    expect plan(week_after) == [20, 10, 0] and quantity(a, "saturday") == 20
+    expect plan(last_saturday) == [20, 10, 0] and quantity(a, "saturday") == 20
 
     _ = withdraw(c, boxing_day)
     expect plan(boxing_day) == [0, 10, 0] and bases(boxing_day) == ["order", "sales", "shut"]
@@ -118,7 +119,7 @@ test "a firm order takes the place of a shop's quantity on that day, even if it'
 test "a delivery is only short if a dispatch gave the shop more" {
   is_dispatched = each(true, false)
   with_three_shops((a, b, c) => {
-    expect dispatch(if is_dispatched { boxing_day } else { week_after }).status() == 200
+    expect dispatch(if is_dispatched { boxing_day } else { last_saturday }).status() == 200
     record_day(a, boxing_day, 2, 1)
     record_day(b, boxing_day, 10, 6)
 
@@ -139,7 +140,7 @@ test "a day that was dispatched as an order or as shut changes no quantity, but 
 
     expect withdraw(a, boxing_day).status() == 204 and shut(b).status() == 200
     expect [a, b, c].map(shop => quantity(shop, "saturday")) == [20, 10, 10]
-    expect plan(week_after) == [20, 10, 10]
+    expect plan(last_saturday) == [20, 10, 10]
     expect close_week(a, "2026-12-21").json_at("total") == "72.00"
   })
 }

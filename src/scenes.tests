@@ -22,9 +22,8 @@ pub const tomorrow: Str = "2027-01-09"
 // The last two weekends. None of these issues is yet old enough to count as a sellout by its age.
 pub const boxing_day: Str = "2026-12-26"
 pub const december_27: Str = "2026-12-27"
-pub const saturday: Str = "2027-01-02"
-pub const sunday: Str = "2027-01-03"
-pub const week_after: Str = "2027-01-02"
+pub const last_saturday: Str = "2027-01-02"
+pub const last_sunday: Str = "2027-01-03"
 
 // A week is known by its Monday.
 pub const last_week: Str = "2026-12-28"
@@ -88,11 +87,13 @@ pub fn expect_conflict(reply: Reply, code: Str) {
   expect reply.status() == 409 and reply.text_at("code") == code
 }
 
-// Adds a shop that got 20 copies of Saturday's issue at 0.80, and 10 of Sunday's at 1.50.
+// Adds a shop that got 20 copies of last Saturday's issue at 0.80, and 10 of last Sunday's at 1.50.
 pub fn supplied_shop(name: Str = "Kiosk") -> Int {
   shop = new_shop(name)
-  expect set_price(saturday, "0.80").status() == 200 and deliver(shop, saturday, 20).status() == 204
-  expect set_price(sunday, "1.50").status() == 200 and deliver(shop, sunday, 10).status() == 204
+  expect set_price(last_saturday, "0.80").status() == 200
+    and deliver(shop, last_saturday, 20).status() == 204
+  expect set_price(last_sunday, "1.50").status() == 200
+    and deliver(shop, last_sunday, 10).status() == 204
   shop
 }
 
@@ -165,7 +166,7 @@ pub fn quantity(shop: Int, weekday: Str) -> Int {
 // Starts with shops A, B and C, and the issues of the last two Saturdays.
 pub fn with_three_shops(scene: fn(Int, Int, Int)) {
   with_server(() => {
-    for issue in [boxing_day, week_after] { expect set_price(issue, "0.80").status() == 200 }
+    for issue in [boxing_day, last_saturday] { expect set_price(issue, "0.80").status() == 200 }
     scene(new_shop("A", 20), new_shop("B", 10), new_shop("C", 10))
   })
 }
