@@ -1,4 +1,3 @@
-import json
 import keys { KeyChecks }
 import tasks
 import server/access_test { Customer }
@@ -7,8 +6,8 @@ import server/scenarios { Reply, TestClient, anonymous, wait }
 import server/two_worlds
 import ./scenes {
   boxing_day, close_week, correct, count, declare, deliver, dispatch, last_saturday, last_sunday,
-  last_week, new_shop, office, order, set_price, shut, signed_in, supplied_shop, test_keys, today,
-  tomorrow, transfer, with_server,
+  last_week, new_shop, office, order, paged, set_price, shut, signed_in, supplied_shop, test_keys,
+  today, tomorrow, transfer, with_issues, with_server,
 }
 
 with scenarios
@@ -62,6 +61,26 @@ test "each role does its own work, and the office may do anyone's" {
       "/shops", "/shops/1", "/issues", "/shops/1/recommendations", "/shops/1/shut-days",
     ] {
       expect let_in(all, "GET", path) == everyone
+    }
+  })
+}
+
+test "the wrong role gets 403, and not the refusal that the office would get" {
+  with_issues([boxing_day, tomorrow, "2027-01-16"], (a, _) => {
+    expect dispatch(tomorrow).status() == 200 and deliver(a, tomorrow, 20).status() == 204
+    bundle = declare(a, [(boxing_day, 6)]).int_at("id")
+    expect count(a, bundle, [(boxing_day, 4)]).status() == 200
+
+    (seller, driver) = (signed_in("ann", "seller", a), signed_in("dan", "driver"))
+    for (client, method, path, body, office_gets) in [
+      (seller, "PUT", "orders/{tomorrow}", `{"copies":5}`, 409),
+      (signed_in("dee", "depot"), "PUT", "deliveries/2027-01-16", `{"copies":20}`, 400),
+      (driver, "POST", "bundles", `{"declared":{}}`, 400),
+      (driver, "PUT", "bundles/{bundle}", `{"declared":{"2026-12-26":5}}`, 409),
+      (seller, "PUT", "bundles/999/count", `{"counted":{}}`, 404),
+    ] {
+      expect client.call(method, "/shops/{a}/{path}", body).status() == 403
+      expect office().call(method, "/shops/{a}/{path}", body).status() == office_gets
     }
   })
 }
@@ -122,16 +141,6 @@ type Seed = request_search.Seed where it < 16
 test "no generated request panics or gets a 500" (seed: Seed) {
   set_time_limit(5m)
   request_search.run(with_server, seed, set_up_shop)
-}
-
-// One field of every row of a list, which is read in pages of `limit`.
-fn paged(client: TestClient, path: Str, limit: Int, field: Str) -> List<Int> {
-  var found = List<Int>(), after = ""
-  loop {
-    page = json.parse(client.get("{path}?limit={limit}&after={after}").body)
-    for item in page.at("items").items() { found.push(item.at(field).int()) }
-    after = page.at("next").opt_text() else return found
-  }
 }
 
 test "a seller who pages through their issues gets their own shop's rows alone" {

@@ -4,8 +4,9 @@ import tasks
 import server/scenarios
 import server/test_db
 import ./scenes {
-  correct, count, declare, deliver, figures, last_saturday, last_sunday, new_shop, office,
-  set_price, signed_in, supplied_shop, test_keys, today, tomorrow, transfer, with_server,
+  boxing_day, correct, count, declare, deliver, expect_refusal, figures, last_saturday, last_sunday,
+  new_shop, office, set_price, signed_in, supplied_shop, test_keys, today, tomorrow, transfer,
+  with_issues, with_server,
 }
 
 with scenarios
@@ -159,5 +160,31 @@ test "whatever a seller keeps sending, the database stops growing" (
     }
 
     expect sizes[0] < sizes[1] and sizes[1] == sizes[2]
+  })
+}
+
+test "in a declaration, a correction or a count, a missing issue is refused before a future one" {
+  with_issues([boxing_day, tomorrow], (a, _) => {
+    _ = deliver(a, boxing_day, 20)
+    bundle = declare(a, [(boxing_day, 6)]).int_at("id")
+
+    refusals: List<(List<(Str, Int)>, Int, Str)> = [
+      ([(tomorrow, 1), ("2020-01-05", 1)], 404, "no_such_issue"),
+      ([("2020-01-05", 1), (tomorrow, 1)], 404, "no_such_issue"),
+      ([(tomorrow, 1)], 400, "future_issue"),
+      ([(tomorrow, 0)], 400, "future_issue"),
+    ]
+    for (lines, status, code) in refusals {
+      for reply in [declare(a, lines), correct(a, bundle, lines), count(a, bundle, lines)] {
+        expect_refusal(reply, status, code)
+      }
+    }
+
+    missing: List<(Str, Int)> = [("2020-01-07", 1), ("2020-01-05", 1)]
+    for reply in [declare(a, missing), correct(a, bundle, missing), count(a, bundle, missing)] {
+      expect reply.text_at("error") == "there's no issue of 2020-01-07"
+    }
+
+    expect correct(a, bundle, [(boxing_day, 5)]).status() == 200 and figures(a, "returned") == [5]
   })
 }

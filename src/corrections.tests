@@ -5,8 +5,8 @@ import server/scenarios { Reply, wait }
 import server/test_db
 import ./scenes {
   bill, boxing_day, close_week, correct, count, december_27, declarations, declare, deliver,
-  dispatch, earlier, expect_conflict, figures, new_shop, office, plan, quantity, set_price,
-  signed_in, test_keys, tomorrow, with_issues, with_server,
+  dispatch, earlier, expect_conflict, expect_refusal, figures, new_shop, office, plan, quantity,
+  set_price, signed_in, test_keys, tomorrow, with_issues, with_server,
 }
 
 with scenarios
@@ -193,6 +193,38 @@ test "nobody can correct a bundle that's been counted, even to the same" {
     expect counted.json_at("declared") == `{"2026-12-26":6}` and counted.json_at("earlier") == "[]"
     expect quantity(a, "saturday") == 20
     expect count(a, bundle, [(boxing_day, 5)]).status() == 200 and figures(a, "credited") == [5]
+  })
+}
+
+test "a counted bundle's correction is refused as such, whichever issues it names" {
+  with_issues([boxing_day, tomorrow], (a, _) => {
+    _ = deliver(a, boxing_day, 20)
+    bundle = declare(a, [(boxing_day, 6)]).int_at("id")
+    counted = count(a, bundle, [(boxing_day, 4)])
+
+    corrections: List<List<(Str, Int)>> = [[], [(tomorrow, 1)], [("2020-01-05", 1)]]
+    for lines in corrections {
+      expect_conflict(correct(a, bundle, lines), "already_counted")
+    }
+
+    expect correct(a, bundle, [(boxing_day, -1)]).status() == 400
+
+    expect count(a, bundle, [(tomorrow, 1)]).status() == 400
+    expect shown(a, bundle).body == counted.body and figures(a, "returned") == [4]
+  })
+}
+
+test "an eleventh correction is refused after a future issue, and before the limit on bundles" {
+  with_issues([boxing_day, december_27, tomorrow], (a, _) => {
+    for _ in 0..100 { expect declare(a, [(boxing_day, 1)]).status() == 201 }
+    bundle = declare(a, [(december_27, 0)]).int_at("id")
+    for copies in 1..=10 {
+      expect correct(a, bundle, [(december_27, copies)]).status() == 200
+    }
+
+    expect_conflict(correct(a, bundle, [(boxing_day, 1)]), "too_many_corrections")
+    expect_refusal(correct(a, bundle, [(boxing_day, 1), (tomorrow, 1)]), 400, "future_issue")
+    expect figures(a, "returned") == [10, 100]
   })
 }
 

@@ -5,9 +5,9 @@ import server/test_db
 import ./database
 import ./scenes {
   bases, boxing_day, close_week, correct, count, days_after, deadlock, declare, deliver, dispatch,
-  last_saturday, last_sunday, last_week, move_clock_to, new_shop, office, order, plan, set_price,
-  shut, signed_in, test_keys, today, tomorrow, transfer, with_database, with_issues, with_server,
-  with_three_shops, withdraw,
+  expect_conflict, expect_refusal, last_saturday, last_sunday, last_week, move_clock_to, new_shop,
+  office, order, plan, set_price, shut, signed_in, test_keys, today, tomorrow, transfer,
+  with_database, with_issues, with_server, with_three_shops, withdraw,
 }
 
 with scenarios
@@ -79,6 +79,19 @@ test "a plan stays as it was dispatched, and the first delivered copy makes that
     expect plan(last_saturday) == [15, 0, 10, 5] and totals(last_saturday) == [30, 30, 30, 0]
     expect dispatch(boxing_day).status() == 409
     expect office().get("/dispatches/{boxing_day}").status() == 404
+  })
+}
+
+test "a dispatch is refused for its issue before it's refused for its print run" {
+  with_issues([tomorrow], (a, _) => {
+    expect order(a, tomorrow, 30).status() == 200 and dispatch(tomorrow).status() == 200
+    expect_conflict(dispatch(tomorrow, 10), "too_few_for_orders")
+    expect deliver(a, tomorrow, 1).status() == 204
+    expect_conflict(dispatch(tomorrow, 10), "already_delivered")
+
+    missing = dispatch("2020-01-05")
+    expect_refusal(missing, 404, "no_such_issue")
+    expect missing.text_at("error") == "there's no such issue"
   })
 }
 

@@ -2,8 +2,9 @@ import keys { KeyChecks }
 import server/scenarios
 import ./scenes {
   bases, boxing_day, close_week, count, december_27, declare, deliver, dispatch, last_saturday,
-  last_sunday, move_clock_to, new_shop, office, order, plan, quantity, set_price, shut, signed_in,
-  supplied_shop, test_keys, tomorrow, transfer, with_server, with_three_shops, withdraw,
+  last_sunday, move_clock_to, new_shop, office, order, paged, plan, quantity, set_price, shut,
+  signed_in, supplied_shop, test_keys, tomorrow, transfer, with_issues, with_server,
+  with_three_shops, withdraw,
 }
 
 with scenarios
@@ -152,5 +153,42 @@ test "without a dispatch, an order or a shut day leaves nothing out" {
     record_day(a, boxing_day, 100, 10)
     record_day(b, boxing_day, 10, 10)
     expect [a, b].map(shop => quantity(shop, "saturday")) == [91, 5]
+  })
+}
+
+// A dispatch reads the shops' sales a hundred at a time, and a page of the plan has as many.
+test "each of 250 shops is planned and dispatched by its own sales" {
+  set_time_limit(5m)
+  with_server(() => {
+    for id in 1..=250 { expect new_shop() == id }
+    _ = set_price(tomorrow, "0.80")
+    var expected = List.filled(250, 20)
+    for (shop, returned, copies) in [(100, 16, 12), (101, 0, 24), (201, 6, 17)] {
+      record_day(shop, boxing_day, 20, returned)
+      expected[shop - 1] = copies
+    }
+
+    expect plan(tomorrow) == expected
+
+    totals = dispatch(tomorrow, 4992)
+    expect totals.int_at("wanted") == 4993 and totals.int_at("allotted") == 4992
+    expected[101 - 1] = 23
+    expect plan(tomorrow) == expected
+  })
+}
+
+test "a shop that's added after a dispatch is planned nothing, and no delivery to it is short" {
+  with_issues([last_saturday, tomorrow, "2027-01-16"], (_, _) => {
+    for issue in [last_saturday, tomorrow] { expect dispatch(issue).status() == 200 }
+    late = new_shop("D")
+    seller = signed_in("dot", "seller", late)
+    expect seller.get("/delivery-plans/{tomorrow}").json_at("items")
+      == `[{"shop_id":3,"name":"D","copies":0,"basis":"sales"}]`
+    expect seller.get("/delivery-plans/2027-01-16").json_at("items")
+      == `[{"shop_id":3,"name":"D","copies":20,"basis":"sales"}]`
+
+    record_day(late, last_saturday, 10, 6)
+    expect quantity(late, "saturday") == 12
+    expect paged(office(), "/dispatches/{last_saturday}/shortfalls", 100, "shop_id") == [1, 2]
   })
 }

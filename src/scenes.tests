@@ -83,9 +83,11 @@ pub fn deliver(shop: Int, issue: Str, copies: Int, by: TestClient = office()) ->
   by.put("/shops/{shop}/deliveries/{issue}", json.object().put("copies", copies).finish())
 }
 
-pub fn expect_conflict(reply: Reply, code: Str) {
-  expect reply.status() == 409 and reply.text_at("code") == code
+pub fn expect_refusal(reply: Reply, status: Int, code: Str) {
+  expect reply.status() == status and reply.text_at("code") == code
 }
+
+pub fn expect_conflict(reply: Reply, code: Str) { expect_refusal(reply, 409, code) }
 
 // Adds a shop that got 20 copies of last Saturday's issue at 0.80, and 10 of last Sunday's at 1.50.
 pub fn supplied_shop(name: Str = "Kiosk") -> Int {
@@ -179,11 +181,18 @@ pub fn with_issues(issues: [Str], scene: fn(Int, Int)) {
   })
 }
 
-// Each shop's copies in a day's plan.
-pub fn plan(date: Str) -> List<Int> {
-  page = office().get("/delivery-plans/{date}")
-  List.filled_by(page.int_at("items.size"), index => page.int_at("items.{index}.copies"))
+// One field of every row of a list, which is read in pages of `limit`.
+pub fn paged(client: TestClient, path: Str, limit: Int, field: Str) -> List<Int> {
+  var found = List<Int>(), after = ""
+  loop {
+    page = json.parse(client.get("{path}?limit={limit}&after={after}").body)
+    for item in page.at("items").items() { found.push(item.at(field).int()) }
+    after = page.at("next").opt_text() else return found
+  }
 }
+
+// Each shop's copies in a day's plan.
+pub fn plan(date: Str) -> List<Int> { paged(office(), "/delivery-plans/{date}", 100, "copies") }
 
 pub fn bases(date: Str) -> List<Text> {
   page = office().get("/delivery-plans/{date}")
