@@ -5,9 +5,9 @@ import sql { Row }
 import server/db { Page, Tx }
 import server/http { Staff }
 import server/verbs { Verbs }
-import ./access { Employee, PlannedShop, Shortfall }
+import ./access { Employee, Shortfall }
 import ./allotment { Share }
-import ./recommendations
+import ./plans
 import ./values { Day, Paging }
 
 pub fn add_routes(edit router: http.Router<Text>) {
@@ -29,9 +29,8 @@ data StoredShare is Row { issue: Day, share: Share }
 fn dispatch_issue(office: Staff<Text>, edit tx: Tx, issue: Day, new: NewDispatch) -> Dispatch {
   lock_undelivered(office, edit tx, issue)
 
-  caller = http.caller_of_staff(office)
-  shops = tx.all<PlannedShop>("select * from {access.planned_shops(caller, issue)}")
-  wants = recommendations.wants_of(caller, edit tx, shops, issue)
+  plans.tune_for_histories(edit tx)
+  wants = plans.all_wants(office, edit tx, issue)
   wanted = wants.sum(want => want.wanted)
   print_run = new.print_run else wanted
   shares = allotment.allot(wants, print_run) catch e {

@@ -20,6 +20,7 @@ import ./dispatches
 import ./issues
 import ./ledger
 import ./orders
+import ./plans
 import ./recommendations
 import ./shops
 import ./shut_days
@@ -35,6 +36,7 @@ fn add_routes(edit router: http.Router<Text>) {
   bundles.add_routes(edit router)
   bills.add_routes(edit router)
   recommendations.add_routes(edit router)
+  plans.add_routes(edit router)
   dispatches.add_routes(edit router)
   router.health("/healthz", () => true)
 }

@@ -123,6 +123,13 @@ pub fn declare(shop: Int, contents: [(Str, Int)]) -> Reply {
   office().post("/shops/{shop}/bundles", bundle_body("declared", contents))
 }
 
+// Adds an issue at 0.80, which the shop gets and declares.
+pub fn record_day(shop: Int, issue: Str, delivered: Int, returned: Int) {
+  expect set_price(issue, "0.80").status() == 200
+  expect deliver(shop, issue, delivered).status() == 204
+  expect declare(shop, [(issue, returned)]).status() == 201
+}
+
 pub fn correct(shop: Int, bundle: Int, contents: [(Str, Int)], by: TestClient = office()) -> Reply {
   by.put("/shops/{shop}/bundles/{bundle}", bundle_body("declared", contents))
 }

@@ -1,0 +1,107 @@
+// A day's plan, which drivers deliver to. Until the day is dispatched it has what each shop wants,
+// which is worked out when it's asked for. From then on it has the shares that were fixed.
+import json { Json }
+import time { Date }
+import server/db { Page, Tx }
+import server/http { SignedIn, Staff }
+import server/verbs { Verbs }
+import ./access { PlannedShop, ShopDay }
+import ./allotment { Basis, Portion, Want }
+import ./calendar { ShutDays }
+import ./demand { PastDay }
+import ./values { Day, Paging }
+
+pub fn add_routes(edit router: http.Router<Text>) {
+  router.query("GET /delivery-plans/:date", show_plan)
+}
+
+data PlannedDelivery is Json { shop_id: Int, name: Text, copies: Int, basis: Basis }
+
+fn show_plan(
+  caller: SignedIn<Text>,
+  edit tx: Tx,
+  date: Day,
+  paging: Paging,
+) -> Page<PlannedDelivery> {
+  shops = tx.page<PlannedShop>(access.planned_shops(caller, date), "id", paging.page())
+  portions = portions_of(caller, edit tx, shops.items, date)
+  items = List.filled_by(portions.size, index => {
+    shop = shops.items[index]
+    Portion { basis, copies } = portions[index]
+    PlannedDelivery { shop_id: shop.id, name: shop.name, copies, basis }
+  })
+
+  Page { items, next: shops.next }
+}
+
+fn portions_of(
+  caller: SignedIn<Text>,
+  edit tx: Tx,
+  shops: [PlannedShop],
+  date: Day,
+) -> List<Portion> {
+  if shops.any(shop => shop.is_dispatched) { return shops.map(shop => shop.portion) }
+  tune_for_histories(edit tx)
+  wants = wants_of(caller, edit tx, shops, date, time.date(Clock.now()))
+  wants.map(want => Portion { basis: want.basis, copies: want.wanted })
+}
+
+// Postgres would compile each read of the shops' histories and start workers for it, which doubles
+// its time. This turns both off for the rest of the transaction, so it's for a handler to call.
+pub fn tune_for_histories(edit tx: Tx) {
+  _ = tx.one<Text>("""
+    select set_config('jit', 'off', true)
+      || set_config('max_parallel_workers_per_gather', '0', true)
+    """)
+}
+
+// Enough that a large paper needs few statements, and few enough that their history is soon read.
+const shops_per_read = 100
+
+// Returns what every shop wants of an issue as things stand, even if it has been dispatched before.
+pub fn all_wants(office: Staff<Text>, edit tx: Tx, date: Day) -> List<Want> {
+  (caller, today) = (http.caller_of_staff(office), time.date(Clock.now()))
+  shops = tx.all<PlannedShop>("select * from {access.planned_shops(caller, date)}")
+  var wants = List<Want>()
+  for batch in shops.chunks(shops_per_read) {
+    wants.append(wants_of(caller, edit tx, batch, date, today))
+  }
+
+  wants
+}
+
+// Returns what each of `shops` wants, in the same order.
+fn wants_of(
+  caller: SignedIn<Text>,
+  edit tx: Tx,
+  shops: [PlannedShop],
+  date: Day,
+  today: Date,
+) -> List<Want> {
+  var histories = read_histories(caller, edit tx, shops.map(shop => shop.id), date)
+  shops.map(shop => want_of(shop, histories.swap_remove(shop.id) else [], date, today))
+}
+
+// Returns each shop's earlier days of that weekday, oldest first. A shop with none is left out.
+fn read_histories(
+  caller: SignedIn<Text>,
+  edit tx: Tx,
+  shop_ids: [Int],
+  date: Day,
+) -> Map<Int, List<PastDay>> {
+  sales = tx.all<ShopDay>("""
+    select * from {access.sales(caller)}
+    where shop_id = any({shop_ids})
+      and extract(isodow from issue)::int = {date.weekday()} and issue < {date}
+    order by shop_id, issue
+    """)
+
+  var histories = Map<Int, List<PastDay>>()
+  for sale in sales { histories.get_or_insert(sale.shop_id, []).push(sale.day) }
+  histories
+}
+
+fn want_of(shop: PlannedShop, history: [PastDay], date: Day, today: Date) -> Want {
+  quantity = demand.recommended(shop.starting_copies, history, date.weekday(), today)
+  allotment.want(shop.id, date, shop.ordered, shop.shut_days?.value else ShutDays {}, quantity)
+}
