@@ -13,10 +13,10 @@ import server/rate
 import server/row_ids
 import server/tables
 import server/verbs
-import ./allotment { Portion }
+import ./allotment { Basis }
 import ./calendar { ShutDays }
 import ./demand { PastDay }
-import ./values { Copies, Day }
+import ./values { Copies, Count, Day }
 
 // ## Callers
 
@@ -312,7 +312,7 @@ pub ShopDay is Row
 
 fn sales_of(seen: sql.Rows<Shops>) -> sql.Rows<ShopDay> {
   """
-    select stock.shop_id, stock.issue, delivered, transferred, returned, {portion_columns},
+    select stock.shop_id, stock.issue, delivered, transferred, returned, share.copies as share, basis,
       returned = 0 and exists (
         select 1 from {BundleLines.rows()}
         where bundle_line.shop_id = stock.shop_id and bundle_line.issue = stock.issue
@@ -336,6 +336,12 @@ Shares is tables.Shared { name = "share" }
 
 pub fn dispatches(_: Employee) -> sql.Rows<Dispatches> { Dispatches.rows().read_only() }
 
+pub data DispatchedIssue { issue: Day }
+pub DispatchedIssue is Row
+
+// Anyone may know which issues have been dispatched, though a seller may not see the totals.
+pub fn dispatched_issues() -> sql.Rows<DispatchedIssue> { "select issue from {Dispatches.rows()}" }
+
 pub fn dispatches_to_fix(_: Staff<Text>) -> sql.Writable<Dispatches, sql.Everyone> {
   Dispatches.rows()
 }
@@ -355,11 +361,6 @@ pub fn shortfalls(_: Employee, issue: Day) -> sql.Rows<Shortfall> {
     """
 }
 
-// A shop that has no share of an issue was due nothing.
-const portion_columns: Sql = """
-  coalesce(share.basis, 'sales') as basis, coalesce(share.copies, 0) as copies
-  """
-
 // ## Plans
 
 // A shop, with what's been said about one day.
@@ -369,20 +370,27 @@ pub data PlannedShop {
   starting_copies: Copies,
   shut_days: AsText<ShutDays>?,
   ordered: Copies?,
-  is_dispatched: Bool,
-  portion: Portion,
 }
 
 pub PlannedShop is Row
 
 pub fn planned_shops(caller: SignedIn<Text>, date: Day) -> sql.Rows<PlannedShop> {
   """
-    select shop.id, name, starting_copies, shut_days, firm_order.copies as ordered,
-      exists (select 1 from {Dispatches.rows()} where dispatch.issue = {date}) as is_dispatched,
-      {portion_columns}
+    select shop.id, name, starting_copies, shut_days, firm_order.copies as ordered
     from {shops(caller)}
       left join {Calendars.rows()} on calendar.shop_id = shop.id
       left join {Orders.rows()} on firm_order.shop_id = shop.id and firm_order.date = {date}
-      left join {Shares.rows()} on share.shop_id = shop.id and share.issue = {date}
+    """
+}
+
+// A shop has no share of an issue that was dispatched before it was added.
+pub data ShopShare { id: Int, name: Text, basis: Basis?, copies: Count? }
+pub ShopShare is Row
+
+pub fn shop_shares(caller: SignedIn<Text>, issue: Day) -> sql.Rows<ShopShare> {
+  """
+    select shop.id, name, basis, copies
+    from {shops(caller)}
+      left join {Shares.rows()} on share.shop_id = shop.id and share.issue = {issue}
     """
 }

@@ -41,10 +41,6 @@ fn Want.flexible(self) -> Int {
 pub data Share { want: Want, copies: Count }
 pub Share is Row
 
-// What a shop is down for on one day.
-pub data Portion { basis: Basis, copies: Count }
-pub Portion is Row
-
 pub data TooFewForOrders { ordered: Int }
 
 // Returns each shop's share, in no particular order.

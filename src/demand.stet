@@ -1,16 +1,24 @@
 // How many copies a shop should get on one weekday, going by what it sold on that weekday before.
 import sql { Row }
 import time { Date }
-import ./allotment { Portion }
+import ./allotment { Basis }
 import ./stock { Stock }
-import ./values { Day }
+import ./values { Count, Day }
 
 // An issue with no returns looks like a sellout, but its bundle may still be on the way. So it only
 // counts as one once the seller has said so, or it's this many days old.
 const days_to_return = 14
 
-// `portion` is what the day's dispatch gave the shop. With no dispatch, it's 0 copies for `sales`.
-pub data PastDay { issue: Day, stock: Stock, is_declared_sold_out: Bool, portion: Portion }
+// `share` and `basis` are what the day's dispatch fixed for the shop. It has neither if there was
+// no dispatch, or if it was added afterward.
+pub data PastDay {
+  issue: Day,
+  stock: Stock,
+  is_declared_sold_out: Bool,
+  share: Count?,
+  basis: Basis?,
+}
+
 pub PastDay is Row
 
 fn PastDay.are_sales_known(self, today: Date) -> Bool {
@@ -18,14 +26,16 @@ fn PastDay.are_sales_known(self, today: Date) -> Bool {
 }
 
 fn PastDay.is_missed_or_short(self) -> Bool {
-  @stock.delivered == 0 or @stock.delivered < @portion.copies
+  @stock.delivered == 0 or (@share is some(share) and @stock.delivered < share)
 }
+
+fn PastDay.was_shut_or_ordered(self) -> Bool { @basis is some(basis) and basis != :sales }
 
 // Returns what one more day makes of the quantity.
 fn adjusted(quantity: Int, day: PastDay, today: Date) -> Int {
   claim result == quantity_after_day(quantity, day, today)
 
-  if day.portion.basis != :sales or not day.are_sales_known(today) { return quantity }
+  if day.was_shut_or_ordered() or not day.are_sales_known(today) { return quantity }
 
   sold = day.stock.sold()
   is_sellout = sold == day.stock.received()
@@ -66,10 +76,10 @@ spec fn awaits_returns(day: PastDay, today: Date) -> Bool {
 spec fn quantity_after_day(quantity: Int, day: PastDay, today: Date) -> Int {
   received = day.stock.delivered + day.stock.transferred
   sold = max(received - day.stock.returned, 0)
-  if day.portion.basis is :shut | :order { return quantity }
+  if day.basis is some(:shut | :order) { return quantity }
   if awaits_returns(day, today) { return quantity }
   if sold == received { return max(quantity, (sold * 6).ceil_div(5)) }
-  if day.stock.delivered < max(day.portion.copies, 1) { return max(quantity, sold + 1) }
+  if day.stock.delivered < max(day.share else 0, 1) { return max(quantity, sold + 1) }
   max((quantity + sold).ceil_div(2), sold + 1)
 }
 
@@ -90,7 +100,7 @@ pub proof fn missed_day_or_sellout_never_lowers(
 ) {
   require index < history.size, without_day == history[..index] + history[index + 1..]
   require history[index].stock.delivered == 0
-    or history[index].stock.delivered < history[index].portion.copies
+    or (history[index].share is some(share) and history[index].stock.delivered < share)
     or history[index].stock.returned == 0
   claim recommended(start, history, weekday, today)
     >= recommended(start, without_day, weekday, today)
@@ -111,7 +121,7 @@ pub proof fn shut_or_ordered_day_is_left_out(
   today: Date,
 ) {
   require index < history.size, without_day == history[..index] + history[index + 1..]
-  require history[index].portion.basis is :shut | :order
+  require history[index].basis is some(:shut | :order)
   claim recommended(start, history, weekday, today)
     == recommended(start, without_day, weekday, today)
 
@@ -141,6 +151,7 @@ pub proof fn exceeds_the_latest_sales(
   today: Date,
 ) {
   require days_on(weekday, history).last() == some(last)
-  require last.portion.basis == :sales, not awaits_returns(last, today), last.stock.received() > 0
+  require last.basis is none | some(:sales)
+  require not awaits_returns(last, today), last.stock.received() > 0
   claim recommended(start, history, weekday, today) > last.stock.sold()
 }

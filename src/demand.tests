@@ -1,5 +1,3 @@
-import ./allotment { Basis }
-
 fn today() -> Date { Date { year: 2027, month: 1, day: 8 } }
 
 fn past(delivered: Int, returned: Int, transferred: Int = 0, days_ago: Int = 28) -> PastDay {
@@ -10,12 +8,13 @@ fn past(delivered: Int, returned: Int, transferred: Int = 0, days_ago: Int = 28)
       .after(:transfer(transferred))
       .after(:returns(returned)),
     is_declared_sold_out: false,
-    portion: Portion { basis: :sales, copies: 0 },
+    share: none,
+    basis: none,
   }
 }
 
 fn PastDay.dispatched(self, copies: Int, basis: Basis = :sales) -> PastDay {
-  PastDay { ..self, portion: Portion { basis, copies } }
+  PastDay { ..self, share: copies, basis }
 }
 
 // The quantity for the first day's weekday.

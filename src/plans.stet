@@ -5,8 +5,8 @@ import time { Date }
 import server/db { Page, Tx }
 import server/http { SignedIn, Staff }
 import server/verbs { Verbs }
-import ./access { PlannedShop, ShopDay }
-import ./allotment { Basis, Portion, Want }
+import ./access { PlannedShop, ShopDay, ShopShare }
+import ./allotment { Basis, Want }
 import ./calendar { ShutDays }
 import ./demand { PastDay }
 import ./values { Day, Paging }
@@ -17,33 +17,41 @@ pub fn add_routes(edit router: http.Router<Text>) {
 
 data PlannedDelivery is Json { shop_id: Int, name: Text, copies: Int, basis: Basis }
 
-fn show_plan(
-  caller: SignedIn<Text>,
-  edit tx: Tx,
-  date: Day,
-  paging: Paging,
-) -> Page<PlannedDelivery> {
-  shops = tx.page<PlannedShop>(access.planned_shops(caller, date), "id", paging.page())
-  portions = portions_of(caller, edit tx, shops.items, date)
-  items = List.filled_by(portions.size, index => {
-    shop = shops.items[index]
-    Portion { basis, copies } = portions[index]
-    PlannedDelivery { shop_id: shop.id, name: shop.name, copies, basis }
+type Plan = Page<PlannedDelivery>
+
+fn show_plan(caller: SignedIn<Text>, edit tx: Tx, date: Day, paging: Paging) -> Plan {
+  if is_dispatched(edit tx, date) { return fixed_plan(caller, edit tx, date, paging) }
+  tune_for_histories(edit tx)
+  wanted_plan(caller, edit tx, date, paging)
+}
+
+pub fn is_dispatched(edit tx: Tx, date: Day) -> Bool {
+  tx.one<Day>("select issue from {access.dispatched_issues()} where issue = {date}") is not none
+}
+
+fn fixed_plan(caller: SignedIn<Text>, edit tx: Tx, date: Day, paging: Paging) -> Plan {
+  shops = tx.page<ShopShare>(access.shop_shares(caller, date), "id", paging.page())
+
+  // A shop that was added since the dispatch has no share, and is shown as getting nothing.
+  items = shops.items.map(shop => PlannedDelivery {
+    shop_id: shop.id,
+    name: shop.name,
+    copies: shop.copies else 0,
+    basis: shop.basis else :sales,
   })
 
   Page { items, next: shops.next }
 }
 
-fn portions_of(
-  caller: SignedIn<Text>,
-  edit tx: Tx,
-  shops: [PlannedShop],
-  date: Day,
-) -> List<Portion> {
-  if shops.any(shop => shop.is_dispatched) { return shops.map(shop => shop.portion) }
-  tune_for_histories(edit tx)
-  wants = wants_of(caller, edit tx, shops, date, time.date(Clock.now()))
-  wants.map(want => Portion { basis: want.basis, copies: want.wanted })
+fn wanted_plan(caller: SignedIn<Text>, edit tx: Tx, date: Day, paging: Paging) -> Plan {
+  shops = tx.page<PlannedShop>(access.planned_shops(caller, date), "id", paging.page())
+  wants = wants_of(caller, edit tx, shops.items, date, time.date(Clock.now()))
+  items = List.filled_by(wants.size, index => {
+    (shop, want) = (shops.items[index], wants[index])
+    PlannedDelivery { shop_id: shop.id, name: shop.name, copies: want.wanted, basis: want.basis }
+  })
+
+  Page { items, next: shops.next }
 }
 
 // Postgres would compile each read of the shops' histories and start workers for it, which doubles
