@@ -1,5 +1,5 @@
 // Each shop's stock of each issue, as it's stored. Deliveries, transfers and returns all change it
-// through `record`.
+// through `prepare` and `save`.
 import error
 import json { Json }
 import sql { Row }
@@ -16,13 +16,25 @@ pub fn add_routes(edit router: http.Router<Text>) {
 
 data IssueStock is Row { issue: Day, stock: Stock }
 
+// What `access` gives a transaction once it has locked the shop.
+pub type LockedStocks = sql.Writable<Stocks, sql.Everyone>
+
+// What a shop's stock of some issues will be once it's saved.
+pub type Update { shop_id: Int, issues: List<Day>, after: List<Stock> }
+
 // However many issues change, this takes two statements, so that the shop isn't locked for long.
-pub fn record(
+pub fn record(edit tx: Tx, stocks: LockedStocks, shop_id: Int, changes: Map<Day, Change>) {
+  update = prepare(edit tx, stocks, shop_id, changes)
+  save(edit tx, stocks, update)
+}
+
+// This writes nothing. It refuses the first issue that doesn't exist, or has too few copies.
+pub fn prepare(
   edit tx: Tx,
-  stocks: sql.Writable<Stocks, sql.Everyone>,
+  stocks: LockedStocks,
   shop_id: Int,
   changes: Map<Day, Change>,
-) {
+) -> Update {
   issues = changes.keys()
   found = tx.all<IssueStock>("""
     select date as issue, coalesce(delivered, 0) as delivered,
@@ -43,6 +55,12 @@ pub fn record(
       )
     }
   })
+
+  Update { shop_id, issues, after }
+}
+
+pub fn save(edit tx: Tx, stocks: LockedStocks, update: Update) {
+  Update { shop_id, issues, after } = update
 
   // On a large paper's table, `insert_all` would make a delivery take three times as long.
   tx.execute("""

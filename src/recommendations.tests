@@ -9,7 +9,7 @@ import ./scenes {
 with scenarios
 with Keys, KeyChecks = test_keys()
 
-test "each weekday follows its own sales, as the depot corrects them" {
+test "each weekday follows its own sales, as the depot counts them" {
   with_server(() => {
     shop = supplied_shop()
     bundle = declare(shop, [(last_saturday, 0), (last_sunday, 6)]).int_at("id")
