@@ -25,8 +25,12 @@ pub type Role = seller | driver | depot | office
 pub Role is Json
 pub Role is Row
 
+// A type can't name a role, so this is its number.
+const lowest_employee_role = 1
+expect Role.all[lowest_employee_role] == :driver
+
 // The newspaper's own people, who are every role above a seller.
-pub type Employee = verbs.HasRole<Text, 1>
+pub type Employee = verbs.HasRole<Text, lowest_employee_role>
 
 // The first migration adds this account, which is the office's.
 pub const admin_id = 1
@@ -34,8 +38,13 @@ pub const admin_id = 1
 data TokenOwner is Row { id: Int, role: Role }
 
 // A request may hold one of the database's connections while it waits for its shop, so a seller is
-// held to fewer than there are. The newspaper's own people have a million times as many.
+// held to fewer than there are. main.stet gives this to the server as `calls_per_tenant`.
 pub const seller_requests_at_once = 4
+
+// The server applies that limit to every account, multiplied by what it calls the tenant's size.
+// The newspaper's own people get the largest size that it allows, which in effect is no limit.
+const seller_tenant_size = 1
+const employee_tenant_size = 1_000_000
 
 // The admin's token is a setting. Every other is stored, as its hash.
 pub fn sign_in(request: http.SignInRequest, admin_token: keys.Key) -> auth.SignIn<Text> {
@@ -54,7 +63,11 @@ pub fn sign_in(request: http.SignInRequest, admin_token: keys.Key) -> auth.SignI
     })
   }
 
-  signed_in.with_tenant_size(_ => if role == :seller { 1 } else { 1_000_000 })
+  signed_in.with_tenant_size(_ => if role == :seller {
+    seller_tenant_size
+  } else {
+    employee_tenant_size
+  })
 }
 
 // A caller who may see the shop in the request's path. Any other gets 404, as if it didn't exist.
@@ -143,14 +156,6 @@ pub fn AtShop.orders(self) -> sql.Rows<Orders> {
 pub fn AtShop.orders_to_place(self) -> sql.Writable<Orders, sql.Everyone> {
   @must_be([:office])
   Orders.rows().restrict_to("shop_id = {@shop_id}")
-}
-
-// Whether that day's shares are final. The issue's row is locked, so an order is saved before the
-// first delivery or not at all.
-pub fn AtShop.is_too_late_to_order(self, edit tx: Tx, date: Day) -> Bool {
-  @must_be([:office])
-  tx.one<Bool>("select was_delivered from {Issues.rows()} where date = {date} for share") == true
-    and tx.one<Day>("select issue from {Dispatches.rows()} where issue = {date}") is not none
 }
 
 // ## Issues

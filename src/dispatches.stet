@@ -7,6 +7,7 @@ import server/http { Staff }
 import server/verbs { Verbs }
 import ./access { Employee, Shortfall }
 import ./allotment { Share }
+import ./cutoff
 import ./plans
 import ./values { Day, Paging }
 
@@ -27,7 +28,7 @@ data Dispatch is Json, Row { issue: Day, print_run: Int, wanted: Int, allotted: 
 data StoredShare is Row { issue: Day, share: Share }
 
 fn dispatch_issue(office: Staff<Text>, edit tx: Tx, issue: Day, new: NewDispatch) -> Dispatch {
-  lock_undelivered(office, edit tx, issue)
+  cutoff.must_be_in_time_to_dispatch(edit tx, issue)
 
   plans.tune_for_histories(edit tx)
   wants = plans.all_wants(office, edit tx, issue)
@@ -50,20 +51,6 @@ fn dispatch_issue(office: Staff<Text>, edit tx: Tx, issue: Day, new: NewDispatch
   tx.execute("delete from {stored} where issue = {issue}")
   _ = tx.insert_all(stored, shares.map(share => StoredShare { issue, share }))
   Dispatch { issue, print_run, wanted, allotted, spare: print_run - allotted }
-}
-
-// An issue's first delivery marks its row, so with this lock it either waits for the dispatch or
-// stops it. Dispatches of one issue take turns too, so the one that stands has the latest figures.
-fn lock_undelivered(office: Staff<Text>, edit tx: Tx, issue: Day) {
-  was_delivered = tx.one<Bool>("""
-    select was_delivered from {access.issues_to_price(office)} where date = {issue}
-    for no key update
-    """)
-    else fail error.new(404, "there's no such issue", code: "no_such_issue")
-
-  if was_delivered {
-    fail error.conflict("copies of that issue have been delivered", code: "already_delivered")
-  }
 }
 
 fn show_dispatch(employee: Employee, edit tx: Tx, issue: Day) -> Dispatch {

@@ -1,7 +1,8 @@
 // A newspaper's circulation service. Any number of copies of it can share the database.
 //
 // database.stet has the tables, and access.stet says who may reach which rows. Each module with an
-// `add_routes` serves one part of the API, and the rest are pure rules.
+// `add_routes` serves one part of the API, cutoff.stet has the locks that dispatches and orders
+// share, and the rest are pure rules.
 
 import cores
 import keys
@@ -54,7 +55,7 @@ pub fn main() {
   http_config = http.Config {
     max_body: 65_536,
     staff_role: Int(Role.office),
-    calls_per_tenant: access.seller_requests_at_once,
+    calls_per_tenant: access.seller_requests_at_once,  // `sign_in` lifts this for other roles.
   }
 
   // Check the settings first, since a migration can't be undone.

@@ -1,11 +1,11 @@
 // Firm orders, which the office places for a shop. An order's issue needn't exist yet.
-import error
 import json { Json }
 import sql { Row }
 import server/db { Page, Tx }
 import server/http
 import server/verbs { Verbs }
 import ./access { AtShop }
+import ./cutoff
 import ./values { Copies, Day, Paging }
 
 pub fn add_routes(edit router: http.Router<Text>) {
@@ -18,12 +18,11 @@ data NewOrder is Json { copies: Copies }
 data Order is Json, Row { date: Day, copies: Copies }
 
 fn place_order(at: AtShop, edit tx: Tx, date: Day, new: NewOrder) -> Order {
-  if at.is_too_late_to_order(edit tx, date) {
-    fail error.conflict("that issue has been dispatched and delivered", code: "already_delivered")
-  }
+  orders = at.orders_to_place()  // The wrong role gets 403, even if it's too late as well.
+  cutoff.must_be_in_time_to_order(edit tx, date)
 
   tx.execute("""
-    insert into {at.orders_to_place()} (shop_id, date, copies)
+    insert into {orders} (shop_id, date, copies)
     values ({at.shop_id}, {date}, {new.copies})
     on conflict (shop_id, date) do update set copies = excluded.copies
     """)
