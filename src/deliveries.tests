@@ -3,8 +3,8 @@ import keys { KeyChecks }
 import tasks
 import server/scenarios { Reply, TestClient, kill, start }
 import ./scenes {
-  deliver, dispatch, figures, last_sunday, move_clock_to, office, signed_in, supplied_shop,
-  test_keys, tomorrow, transfer, with_issues, with_server,
+  deliver, dispatch, expect_refusal, figures, last_sunday, move_clock_to, office, signed_in,
+  supplied_shop, test_keys, tomorrow, transfer, with_issues, with_server,
 }
 
 with scenarios
@@ -36,8 +36,7 @@ test "copies of an issue can't be delivered until the day before its date" {
   with_issues([tomorrow, january_10, january_16], (a, _) => {
     for client in [signed_in("dan", "driver"), office()] {
       for (issue, copies) in [(january_16, 20), (january_10, 1)] {
-        refused = deliver(a, issue, copies, by: client)
-        expect refused.status() == 400 and refused.text_at("code") == "future_issue"
+        expect_refusal(deliver(a, issue, copies, by: client), 400, "future_issue")
       }
     }
 

@@ -1,14 +1,15 @@
 import keys { KeyChecks }
 import tasks
-import server/scenarios { Reply, checkpoint }
+import server/scenarios { checkpoint }
 import server/test_db
 import ./database
 import ./scenes {
-  bases, boxing_day, close_week, correct, count, days_after, deadlock, declare, deliver, dispatch,
-  expect_conflict, expect_refusal, last_saturday, last_sunday, last_week, move_clock_to, new_shop,
-  office, order, plan, set_price, shut, signed_in, test_keys, today, tomorrow, transfer,
-  with_database, with_issues, with_server, with_three_shops, withdraw,
+  bases, boxing_day, correct, count, days_after, deadlock, declare, deliver, dispatch,
+  expect_conflict, expect_refusal, last_saturday, last_sunday, move_clock_to, new_shop, office,
+  order, plan, set_price, shut, signed_in, test_keys, today, tomorrow, transfer, with_database,
+  with_issues, with_server, with_three_shops, withdraw,
 }
+import ./writes { Targets, Write }
 
 with scenarios
 with Keys, KeyChecks = test_keys()
@@ -42,8 +43,7 @@ test "a dispatch meets the firm orders, or is refused and changes nothing" {
     expect dispatch(boxing_day, 22).int_at("wanted") == 42
     expect plan(boxing_day) == [7, 3, 12] and bases(boxing_day) == ["sales", "sales", "order"]
 
-    refused = dispatch(boxing_day, 11)
-    expect refused.status() == 409 and refused.text_at("code") == "too_few_for_orders"
+    expect_conflict(dispatch(boxing_day, 11), "too_few_for_orders")
     expect plan(boxing_day) == [7, 3, 12] and totals(boxing_day) == [22, 42, 22, 0]
     expect dispatch(boxing_day, 12).status() == 200 and plan(boxing_day) == [0, 0, 12]
 
@@ -71,8 +71,7 @@ test "a plan stays as it was dispatched, and the first delivered copy makes that
 
     for copies in [10, 0] {
       expect deliver(c, last_saturday, copies).status() == 204
-      refused = dispatch(last_saturday, 3)
-      expect refused.status() == 409 and refused.text_at("code") == "already_delivered"
+      expect_conflict(dispatch(last_saturday, 3), "already_delivered")
       expect dispatch(last_saturday).status() == 409
     }
 
@@ -200,70 +199,48 @@ test "the plan that's read after a delivery is final, even if a dispatch was und
   })
 }
 
-type ShopId = Int where 1 <= it <= 3
+type IssueWrite = Write where it is not :correct(_, _) | :count(_, _) | :close_week(_)
+type IssueWrites = List<IssueWrite> where 8 <= it.size <= 12
 
-// The dispatch and the deliveries are of an issue that nothing has delivered yet.
-type Write =
-  | dispatch
-  | confirm_price
-  | deliver(ShopId)
-  | order(ShopId)
-  | shut(ShopId)
-  | declare(ShopId)
-  | transfer(ShopId)
-
-type Writes = List<Write> where 8 <= it.size <= 12
-
-fn Write.send(self, issue: Str) -> Reply {
-  match self {
-    :dispatch => dispatch(issue, 30)
-    :confirm_price => set_price(issue, "0.80")
-    :deliver(shop) => deliver(shop, issue, 5)
-    :order(shop) => order(shop, issue, 5)
-    :shut(shop) => shut(shop, ["saturday"])
-    :declare(shop) => declare(shop, [(issue, 1), (boxing_day, 1)])
-    :transfer(shop) => transfer(shop, shop % 3 + 1, boxing_day, 1)
+// The writes are about an issue that nothing has delivered yet, so the transfers are of another.
+fn about(issue: Str) -> Targets {
+  Targets {
+    dispatched: issue,
+    ordered: issue,
+    delivered: [issue],
+    passed_on: [boxing_day],
+    returned: [issue, boxing_day],
   }
 }
 
 test "whichever writes race a dispatch, none deadlocks, and only a delivery stops it" (
-  writes: Writes,
+  writes: IssueWrites,
 ) {
   set_time_limit(5m)
   with_three_shops((a, b, c) => {
     for shop in [a, b, c] { _ = deliver(shop, boxing_day, 20) }
 
     since = checkpoint()
-    replies = tasks.map_index(writes.size, index => writes[index].send(last_saturday))
+    replies = tasks.map_index(writes.size, index => writes[index].send(about(last_saturday)))
     expect not since.was_logged(deadlock)
     for reply in replies {
       if reply.status() is 200..=204 { continue }
-      expect reply.text_at("code") == "already_delivered"
-        and writes.any(write => write is :deliver(_))
+      expect_conflict(reply, "already_delivered")
+      expect writes.any(write => write is :deliver(_, _))
     }
   })
 }
 
-// Other work, on what a dispatch of tomorrow's issue reads or beside what it writes.
-type Work =
-  | dispatch_january_10
-  | correct_delivery(ShopId)
-  | declare(ShopId)
-  | transfer(ShopId)
-  | order(ShopId)
-  | close_week(ShopId)
-
+type Work = Write where it is not :confirm_price(_) | :correct(_, _) | :count(_, _) | :shut(_)
 type Workload = List<Work> where 8 <= it.size <= 12
 
-fn Work.send(self) -> Reply {
-  match self {
-    :dispatch_january_10 => dispatch("2027-01-10")
-    :correct_delivery(shop) => deliver(shop, last_saturday, 30)
-    :declare(shop) => declare(shop, [(last_saturday, 1), (last_sunday, 1)])
-    :transfer(shop) => transfer(shop, shop % 3 + 1, last_saturday, 1)
-    :order(shop) => order(shop, tomorrow, 5)
-    :close_week(shop) => close_week(shop, last_week)
-  }
+// Other work, on what a dispatch of tomorrow's issue reads or beside what it writes.
+const beside_tomorrow = Targets {
+  dispatched: "2027-01-10",
+  ordered: tomorrow,
+  delivered: [last_saturday],
+  passed_on: [last_saturday],
+  returned: [last_saturday, last_sunday],
 }
 
 // A sequence isn't rolled back, so this counts every try at saving a dispatch.
@@ -289,10 +266,10 @@ test "whatever else is being written, a dispatch is done at its first try" (work
 
     (status, _) = tasks.all(
       () => dispatch(tomorrow).status(),
-      () => tasks.map_index(workload.size, index => workload[index].send().status()),
+      () => tasks.map_index(workload.size, index => workload[index].send(beside_tomorrow).status()),
     )
 
-    dispatches = 1 + workload.count(work => work == :dispatch_january_10)
+    dispatches = 1 + workload.count(work => work == :dispatch)
     expect status == 200 and test_db.rows("select last_value from tries")[0][0] == "{dispatches}"
   })
 }
@@ -304,14 +281,14 @@ type Minutes = Int where 0 <= it < 719
 test "nothing that's sent about an issue after tomorrow's stops its dispatch" (
   ahead: DaysAhead,
   after_noon: Minutes,
-  writes: Writes,
+  writes: IssueWrites,
 ) {
   set_time_limit(5m)
   issue = days_after(today, ahead)
   with_issues([boxing_day, issue], (_, _) => {
     _ = new_shop("C")
     move_clock_to(today, 12h + 1m * after_noon)
-    for write in writes { _ = write.send(issue) }
+    for write in writes { _ = write.send(about(issue)) }
     expect dispatch(issue).status() == 200
   })
 }

@@ -1,10 +1,11 @@
 import keys { KeyChecks }
 import tasks
-import server/scenarios { Reply, checkpoint }
+import server/scenarios { checkpoint }
 import ./scenes {
-  close_week, correct, count, deadlock, declare, deliver, figures, last_saturday, last_sunday,
-  last_week, new_shop, set_price, supplied_shop, test_keys, transfer, with_server,
+  deadlock, declare, deliver, expect_conflict, figures, last_saturday, last_sunday, new_shop,
+  set_price, supplied_shop, test_keys, transfer, with_server,
 }
+import ./writes { Listing, Targets, Write }
 
 with scenarios
 with Keys, KeyChecks = test_keys()
@@ -35,78 +36,48 @@ test "bundles that list their issues in different orders don't hold each other u
   })
 }
 
-const dates: [Str; 3] = ["2027-01-01", last_saturday, last_sunday]
+const dates: List<Str> = ["2027-01-01", last_saturday, last_sunday]
 
-type ShopId = Int where 1 <= it <= 3
-type IssueNumber = Int where 0 <= it < 3
-type Offset = Int where 1 <= it <= 2
-
-// All three issues, beginning at one and going round in steps.
-data Order { first: IssueNumber, step: Offset }
-
-fn Order.lines(self) -> List<(Str, Int)> {
-  [0, 1, 2].map(place => (dates[(@first + place * @step) % 3], 1))
-}
-
-type Write =
-  | deliver(ShopId, IssueNumber)
-  | transfer(ShopId, Offset, IssueNumber)
-  | declare(ShopId, Order)
-  | correct(ShopId, Order)
-  | count(ShopId, Order)
-  | close_week(ShopId)
-  | confirm_price(IssueNumber)
-
-type Writes = List<Write> where 12 <= it.size <= 16
-
-// Each shop's first bundle has the same id as the shop.
-fn Write.send(self) -> Reply {
-  match self {
-    :deliver(shop, issue) => deliver(shop, dates[issue], 30)
-    :transfer(shop, offset, issue) => transfer(shop, (shop - 1 + offset) % 3 + 1, dates[issue], 1)
-    :declare(shop, order) => declare(shop, order.lines())
-    :correct(shop, order) => correct(shop, shop, order.lines())
-    :count(shop, order) => count(shop, shop, order.lines())
-    :close_week(shop) => close_week(shop, last_week)
-    :confirm_price(issue) => set_price(dates[issue], "0.80")
-  }
-}
+// Every kind of write that takes a shop's lock, and the price that its stock refers to.
+type StockWrite = Write where it is not :shut(_) | :order(_) | :dispatch
+type StockWrites = List<StockWrite> where 12 <= it.size <= 16
 
 fn race(writes: [Write]) {
   with_server(() => {
     for date in dates { _ = set_price(date, "0.80") }
     for shop in 1..=3 {
       expect new_shop() == shop
-      lines = Order { first: shop - 1, step: 2 }.lines()
+      lines = Listing { first: shop - 1, is_backward: true }.lines(dates)
       for (date, _) in lines { _ = deliver(shop, date, 20) }
       expect declare(shop, lines).int_at("id") == shop
     }
 
+    targets = Targets { delivered: dates, passed_on: dates, returned: dates }
     since = checkpoint()
-    replies = tasks.map_index(writes.size, index => writes[index].send())
+    replies = tasks.map_index(writes.size, index => writes[index].send(targets))
     expect not since.was_logged(deadlock)
     for index, reply in replies {
       if reply.status() is 200..=204 { continue }
 
       // A count stops a correction, and only one closing of a week can win.
       if writes[index] is :correct(shop, _) {
-        expect reply.text_at("code") == "already_counted"
+        expect_conflict(reply, "already_counted")
         expect writes.any(write => write is :count(counted, _) and counted == shop)
         continue
       }
 
-      expect reply.text_at("code") == "already_closed"
+      expect_conflict(reply, "already_closed")
       expect writes.count(write => write == writes[index]) > 1
     }
   })
 }
 
-test "whichever writes arrive at once, all succeed and none deadlocks" (writes: Writes) {
+test "whichever writes arrive at once, all succeed and none deadlocks" (writes: StockWrites) {
   set_time_limit(5m)
   race(writes)
 }
 
 test "a closing and a bundle don't hold each other up" {
-  declared = Write.declare(1, Order { first: 1, step: 1 })
+  declared = Write.declare(1, Listing { first: 1, is_backward: false })
   race(List.filled(4, Write.close_week(1)) + [declared, Write.transfer(1, 1, 1)])
 }
