@@ -306,73 +306,88 @@ fn Model.without_future(self, take mix: Mix) -> Mix {
   mix
 }
 
+fn Model.deliver(edit self, shop: Int, issue: Int, copies: Int) {
+  reply = deliver(shop, dates[issue], copies)
+  if copies > 0 and issue_days[issue] > @today + 1 {
+    expect reply.status() == 400
+    return
+  }
+
+  is_possible = copies + (@moved.get((shop, issue)) else 0) >= 0
+  expect reply.status() == if is_possible { 204 } else { 409 }
+  if is_possible { @delivered[(shop, issue)] = copies }
+  if is_possible and copies > 0 { _ = @gone_out.add(issue) }
+}
+
+fn Model.transfer(edit self, shop: Int, issue: Int, copies: Int) {
+  status = if copies == 0 { 400 } else if copies > @received(shop, issue) { 409 } else { 201 }
+  expect transfer(shop, 3 - shop, dates[issue], copies).status() == status
+  if status != 201 { return }
+  @moved.get_or_insert((shop, issue), 0) -= copies
+  @moved.get_or_insert((3 - shop, issue), 0) += copies
+}
+
+fn Model.declare(edit self, shop: Int, sent: Mix) {
+  mix = @without_future(sent)
+  if mix != sent { expect declare(shop, lines_of(sent)).status() == 400 }
+  reply = declare(shop, lines_of(mix))
+  expect reply.status() == if lines_of(mix).is_empty() { 400 } else { 201 }
+  if reply.status() == 201 {
+    @bundles.push(ModelBundle { id: reply.int_at("id"), shop, declared: mix })
+  }
+}
+
+fn Model.correct(edit self, number: Int, sent: Mix) {
+  if @bundles.is_empty() { return }
+  (index, mix) = (number % @bundles.size, @without_future(sent))
+  edit bundle = @bundles[index]
+  if bundle.counted is not none {
+    return expect_conflict(correct(bundle.shop, bundle.id, lines_of(sent)), "already_counted")
+  }
+
+  if mix != sent {
+    expect correct(bundle.shop, bundle.id, lines_of(sent)).status() == 400
+  }
+
+  reply = correct(bundle.shop, bundle.id, lines_of(mix))
+  if lines_of(mix).is_empty() {
+    expect reply.status() == 400
+  } else if mix != bundle.declared and bundle.earlier.size == 10 {
+    expect_conflict(reply, "too_many_corrections")
+  } else {
+    expect reply.status() == 200
+    if mix != bundle.declared { bundle.earlier.push(replace(edit bundle.declared, mix)) }
+  }
+}
+
+fn Model.count(edit self, number: Int, sent: Mix) {
+  if @bundles.is_empty() { return }
+  (index, found) = (number % @bundles.size, @without_future(sent))
+  edit bundle = @bundles[index]
+  if found != sent {
+    expect count(bundle.shop, bundle.id, lines_of(sent)).status() == 400
+  }
+
+  expect count(bundle.shop, bundle.id, lines_of(found)).status() == 200
+  bundle.counted = found
+}
+
+fn Model.close_week(edit self, shop: Int, weeks: Int) {
+  monday = (@bills.last_where(closed => closed.shop == shop)?.monday else -14) + 7 * weeks
+  reply = close_week(shop, date_of(monday))
+  is_possible = not @is_closed(shop, monday) and @today >= monday + 7
+  expect reply.status() == if is_possible { 201 } else { 409 }
+  if is_possible { @add_bill(shop, monday, reply) }
+}
+
 fn Model.act(edit self, action: Action) {
   match action {
-    :deliver(shop, issue, copies) => {
-      if copies > 0 and issue_days[issue] > @today + 1 {
-        expect deliver(shop, dates[issue], copies).status() == 400
-        return
-      }
-
-      is_possible = copies + (@moved.get((shop, issue)) else 0) >= 0
-      expect deliver(shop, dates[issue], copies).status() == if is_possible { 204 } else { 409 }
-      if is_possible { @delivered[(shop, issue)] = copies }
-      if is_possible and copies > 0 { _ = @gone_out.add(issue) }
-    }
-    :transfer(shop, issue, copies) => {
-      status = if copies == 0 { 400 } else if copies > @received(shop, issue) { 409 } else { 201 }
-      expect transfer(shop, 3 - shop, dates[issue], copies).status() == status
-      if status != 201 { return }
-      @moved.get_or_insert((shop, issue), 0) -= copies
-      @moved.get_or_insert((3 - shop, issue), 0) += copies
-    }
-    :declare(shop, sent) => {
-      mix = @without_future(sent)
-      if mix != sent { expect declare(shop, lines_of(sent)).status() == 400 }
-      reply = declare(shop, lines_of(mix))
-      expect reply.status() == if lines_of(mix).is_empty() { 400 } else { 201 }
-      if reply.status() == 201 {
-        @bundles.push(ModelBundle { id: reply.int_at("id"), shop, declared: mix })
-      }
-    }
-    :correct(number, sent) => if not @bundles.is_empty() {
-      (index, mix) = (number % @bundles.size, @without_future(sent))
-      edit bundle = @bundles[index]
-      if bundle.counted is not none {
-        return expect_conflict(correct(bundle.shop, bundle.id, lines_of(sent)), "already_counted")
-      }
-
-      if mix != sent {
-        expect correct(bundle.shop, bundle.id, lines_of(sent)).status() == 400
-      }
-
-      reply = correct(bundle.shop, bundle.id, lines_of(mix))
-      if lines_of(mix).is_empty() {
-        expect reply.status() == 400
-      } else if mix != bundle.declared and bundle.earlier.size == 10 {
-        expect_conflict(reply, "too_many_corrections")
-      } else {
-        expect reply.status() == 200
-        if mix != bundle.declared { bundle.earlier.push(replace(edit bundle.declared, mix)) }
-      }
-    }
-    :count(number, sent) => if not @bundles.is_empty() {
-      (index, found) = (number % @bundles.size, @without_future(sent))
-      edit bundle = @bundles[index]
-      if found != sent {
-        expect count(bundle.shop, bundle.id, lines_of(sent)).status() == 400
-      }
-
-      expect count(bundle.shop, bundle.id, lines_of(found)).status() == 200
-      bundle.counted = found
-    }
-    :close_week(shop, weeks) => {
-      monday = (@bills.last_where(closed => closed.shop == shop)?.monday else -14) + 7 * weeks
-      reply = close_week(shop, date_of(monday))
-      is_possible = not @is_closed(shop, monday) and @today >= monday + 7
-      expect reply.status() == if is_possible { 201 } else { 409 }
-      if is_possible { @add_bill(shop, monday, reply) }
-    }
+    :deliver(shop, issue, copies) => @deliver(shop, issue, copies)
+    :transfer(shop, issue, copies) => @transfer(shop, issue, copies)
+    :declare(shop, sent) => @declare(shop, sent)
+    :correct(number, sent) => @correct(number, sent)
+    :count(number, sent) => @count(number, sent)
+    :close_week(shop, weeks) => @close_week(shop, weeks)
     :pass_days(days) => @pass_days(days)
   }
 }
@@ -390,7 +405,7 @@ test "whatever is reported and when, bills and quantities follow the sales" (act
   set_time_limit(5m)
   with_server(() => {
     var model = priced_model()
-    for issue in 0..dates.size { model.act(:deliver(1, issue, 6)) }
+    for issue in 0..dates.size { model.deliver(1, issue, 6) }
 
     for step, action in actions {
       model.act(action)
@@ -439,8 +454,8 @@ test "however issues are planned and dispatched, plans, quantities and bills fol
       for shop in 1..=2 {
         var mix: Mix = [none; 5]
         mix[issue] = round.returned[shop - 1]
-        model.act(:deliver(shop, issue, round.delivered[shop - 1]))
-        model.act(:declare(shop, mix))
+        model.deliver(shop, issue, round.delivered[shop - 1])
+        model.declare(shop, mix)
       }
 
       model.act(round.afterward)
