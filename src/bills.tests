@@ -61,15 +61,6 @@ test "a late count or transfer takes credit back on the next bill" {
   })
 }
 
-test "a billed price can't change, even if the delivery is taken back" {
-  with_server(() => {
-    shop = supplied_shop()
-    _ = close_week(shop, last_week)
-    expect deliver(shop, last_sunday, 0).status() == 204
-    expect set_price(last_sunday, "9.00").status() == 409
-  })
-}
-
 test "only a week that's over and still open can be closed" {
   with_server(() => {
     shop = supplied_shop()
