@@ -116,6 +116,14 @@ test "an issue is marked by its first delivered copy, for good" {
   })
 }
 
+// The migrations of an older database, up to the one whose statement has these words.
+fn steps_before(words: Str) -> [db.Step] {
+  first_missing =
+    Migrations.steps.find_where(step => { step.statement().with_placeholders().contains(words) })
+
+  Migrations.steps[..(first_missing else panic("no migration says that"))]
+}
+
 // The 1st was delivered. The 2nd was billed and the 3rd passed on, before they were corrected to 0.
 // The 4th was missed, and the 5th has no record.
 const rows_before_dispatches: Sql = """
@@ -133,7 +141,8 @@ const rows_before_dispatches: Sql = """
   """
 
 test "an older database's issues are marked by whatever shows that they were delivered" {
-  with_database(Migrations.steps[..26], [rows_before_dispatches], () => {
+  // Shut days came first of the steps that brought in dispatches.
+  with_database(steps_before("create table calendar"), [rows_before_dispatches], () => {
     expect delivered_issues() == ["2026-06-01", "2026-06-02", "2026-06-03"]
   })
 }
@@ -147,7 +156,7 @@ const rows_before_corrections: Sql = """
   """
 
 test "an older database's bundle has no corrections, and can be corrected" {
-  with_database(Migrations.steps[..41], [rows_before_corrections], () => {
+  with_database(steps_before("add column corrected_at"), [rows_before_corrections], () => {
     before = office().get("/shops/1/bundles/1")
     expect before.json_at("declared") == `{"2027-01-02":16}` and not before.contains("corrected_at")
     expect earlier(before).is_empty()
