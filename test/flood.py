@@ -6,14 +6,10 @@ from collections import Counter
 from concurrent.futures import ThreadPoolExecutor
 from datetime import datetime, timedelta, timezone
 
-from server import TOKEN, call, listed, running
+from server import TOKEN, add_issues, call, listed, new_shop, running
 
 TODAY = datetime.now(timezone.utc).date()
 ISSUES = [str(TODAY - timedelta(days)) for days in range(366)]
-
-
-def new_shop():
-    return call("POST", "/shops", {"name": "Kiosk", "starting_copies": 20})["id"]
 
 
 def token_of(role, shop=None):
@@ -63,8 +59,7 @@ def check_many_senders():
 
 
 with running():
-    for issue in ISSUES:
-        call("PUT", f"/issues/{issue}", {"price": 0.80})
+    add_issues(ISSUES)
     for bundles in [8, 20, 120]:
         check_one_seller(bundles)
     check_many_senders()

@@ -10,7 +10,7 @@ from concurrent.futures import ThreadPoolExecutor, wait
 from datetime import datetime, timedelta, timezone
 from pathlib import Path
 
-from server import call, listed, running
+from server import add_issues, call, plan, running
 
 SHOPS = int(os.environ.get("SHOPS", 2000))
 WEEKDAYS = int(os.environ.get("WEEKDAYS", 2))
@@ -47,7 +47,7 @@ def dispatch(issue, label):
 
 def check_alone():
     assert dispatch(ISSUES[0], "alone")["wanted"] == 19 * SHOPS
-    assert [item["copies"] for item in listed(f"/delivery-plans/{ISSUES[0]}")] == [19] * SHOPS
+    assert list(plan(ISSUES[0]).values()) == [19] * SHOPS
 
 
 def check_two_amid_bundles(label):
@@ -59,7 +59,7 @@ def check_two_amid_bundles(label):
             send_bundle()
 
     for issue, totals in zip(ISSUES, dispatches):
-        shares = {item["shop_id"]: item["copies"] for item in listed(f"/delivery-plans/{issue}")}
+        shares = plan(issue)
         assert len(shares) == SHOPS and sum(shares.values()) == totals.result()["allotted"]
         for shop, copies in shares.items():
             right = [18] if shop in sent_before else [18, 19] if shop in senders else [19]
@@ -80,8 +80,7 @@ def check_amid_closing():
 
 with running():
     load_history()
-    for issue in ISSUES:
-        call("PUT", f"/issues/{issue}", {"price": 0.80})
+    add_issues(ISSUES)
     check_alone()
     check_two_amid_bundles("two at once, amid bundles")
     check_amid_closing()

@@ -1,29 +1,35 @@
 #!/usr/bin/env python3
-"""Runs two copies of the built server on one database, with the largest requests and with races."""
+"""Runs two copies of the built server on one database, with the largest requests and with races.
+
+Each check adds the shops and issues that it needs, so it can run alone or after any other.
+"""
 from concurrent.futures import ThreadPoolExecutor
 from datetime import date, timedelta
 
-from server import call, listed, running
+from server import add_issues, call, listed, new_shop, plan, running
 
 MAX_COPIES = MAX_PRICE = 100_000
 MAX_PRINT_RUN = 10_000_000
+
+# As many as a bundle may have, from Monday 2024-01-01 to Tuesday 2024-12-31.
 ISSUES = [str(date(2024, 1, 1) + timedelta(days)) for days in range(366)]
 
 
-def new_shop(copies=MAX_COPIES):
-    return call("POST", "/shops", {"name": "é" * 100, "starting_copies": copies})["id"]
+def largest_shop(starting_copies=MAX_COPIES):
+    return new_shop("é" * 100, starting_copies)
 
 
 def check_largest_bundle_and_bill():
-    shop = f"/shops/{new_shop()}"
+    add_issues(ISSUES, MAX_PRICE)
+    shop_id = largest_shop()
+    shop = f"/shops/{shop_id}"
     for issue in ISSUES:
-        call("PUT", f"/issues/{issue}", {"price": MAX_PRICE})
         call("PUT", f"{shop}/deliveries/{issue}", {"copies": MAX_COPIES})
 
     charged = call("POST", f"{shop}/bills", {"week": "2024-12-30"})
     assert charged["total"] == len(ISSUES) * MAX_COPIES * MAX_PRICE
     assert call("GET", f"{shop}/recommendations")["monday"] == 120_000
-    assert call("GET", "/delivery-plans/2025-01-06")["items"][0]["copies"] == 120_000
+    assert plan("2025-01-06")[shop_id] == 120_000
 
     bundle = call("POST", f"{shop}/bundles", {"declared": dict.fromkeys(ISSUES, MAX_COPIES - 1)})
     counted = {"counted": dict.fromkeys(ISSUES, MAX_COPIES)}
@@ -33,7 +39,8 @@ def check_largest_bundle_and_bill():
 
 
 def check_races():
-    shop, neighbor, issue = f"/shops/{new_shop()}", new_shop(), ISSUES[0]
+    shop, neighbor, issue = f"/shops/{largest_shop()}", largest_shop(), ISSUES[0]
+    add_issues([issue], MAX_PRICE)
     call("PUT", f"{shop}/deliveries/{issue}", {"copies": 100})
 
     def return_two_and_move_one(turn):
@@ -50,7 +57,9 @@ def check_races():
 
 def check_a_year_of_missed_deliveries():
     """If only recent days were read, the missed ones would push out the one good week."""
-    shop = f"/shops/{new_shop(copies=1)}"
+    add_issues(ISSUES, MAX_PRICE)
+    shop_id = largest_shop(starting_copies=1)
+    shop = f"/shops/{shop_id}"
     for number, issue in enumerate(ISSUES):
         call("PUT", f"{shop}/deliveries/{issue}", {"copies": 10 * (number + 1) if number < 7 else 0})
 
@@ -58,16 +67,15 @@ def check_a_year_of_missed_deliveries():
     quantities = call("GET", f"{shop}/recommendations")
     weekdays = "monday tuesday wednesday thursday friday saturday sunday".split()
     assert quantities == dict(zip(weekdays, expected))
-    plans = [call("GET", f"/delivery-plans/2025-01-{day}") for day in range(13, 20)]
-    assert [plan["items"][-1]["copies"] for plan in plans] == expected
+    monday_to_sunday = [f"2025-01-{day}" for day in range(13, 20)]
+    assert [plan(day)[shop_id] for day in monday_to_sunday] == expected
 
 
 def check_largest_correction():
     """A full bundle is swapped for one with no issue in common, ten times, and then counted."""
-    shop = f"/shops/{new_shop()}"
+    shop = f"/shops/{largest_shop()}"
     earlier = [str(date(2023, 12, 31) - timedelta(days)) for days in range(366)]
-    for issue in earlier:
-        call("PUT", f"/issues/{issue}", {"price": MAX_PRICE})
+    add_issues(earlier + ISSUES, MAX_PRICE)
     old, new = dict.fromkeys(earlier, MAX_COPIES), dict.fromkeys(ISSUES, MAX_COPIES)
     path = f"{shop}/bundles/{call('POST', f'{shop}/bundles', {'declared': old})['id']}"
 
@@ -85,13 +93,15 @@ def check_largest_correction():
 
 def check_largest_dispatch():
     """The shops want more than the largest print run, and each has all the shut days it may."""
-    issue, shops = "2025-02-01", [new_shop() for _ in range(300)]
+    issue = "2025-02-01"  # A Saturday, the one weekday on which they're open.
+    ordering = [largest_shop() for _ in range(99)]  # One more order would take the whole print run.
+    sharing = [largest_shop() for _ in range(201)]
     weekdays = "monday tuesday wednesday thursday friday sunday".split()
     shut_days = {"weekdays": weekdays, "periods": [{"from": day, "to": day} for day in ISSUES[:50]]}
-    call("PUT", f"/issues/{issue}", {"price": MAX_PRICE})
-    for shop in shops:
+    add_issues([issue], MAX_PRICE)
+    for shop in ordering + sharing:
         assert call("PUT", f"/shops/{shop}/shut-days", shut_days) == shut_days
-    for shop in shops[:99]:
+    for shop in ordering:
         call("PUT", f"/shops/{shop}/orders/{issue}", {"copies": MAX_COPIES})
 
     wanted = listed(f"/delivery-plans/{issue}")
@@ -101,13 +111,17 @@ def check_largest_dispatch():
 
     dispatch = call("PUT", f"/dispatches/{issue}", {"print_run": MAX_PRINT_RUN}, server=1)
     assert (dispatch["wanted"], dispatch["allotted"]) == (total, MAX_PRINT_RUN)
-    shares = [item["copies"] for item in listed(f"/delivery-plans/{issue}")]
-    ordered, split = shares[-300:-201], shares[-201:]
-    assert sum(shares) == MAX_PRINT_RUN and ordered == [MAX_COPIES] * 99
+    shares = plan(issue)
+    assert sum(shares.values()) == MAX_PRINT_RUN
+    assert all(shares[shop] == MAX_COPIES for shop in ordering)
+
+    # These want the same, and what's left doesn't divide evenly, so the lower ids get one more.
+    split = [shares[shop] for shop in sharing]
     assert split == sorted(split, reverse=True) and split[0] - split[-1] == 1
 
     shortfalls = listed(f"/dispatches/{issue}/shortfalls")
-    assert [item["copies"] for item in shortfalls] == [share for share in shares if share > 0]
+    undelivered = [(shop, copies) for shop, copies in shares.items() if copies > 0]
+    assert [(item["shop_id"], item["copies"]) for item in shortfalls] == undelivered
 
 
 with running():

@@ -32,6 +32,24 @@ def listed(path):
     return items
 
 
+def new_shop(name="Kiosk", starting_copies=20):
+    return call("POST", "/shops", {"name": name, "starting_copies": starting_copies})["id"]
+
+
+def add_issues(issues, price=0.80):
+    """An issue that's there already is left as it is, so long as it has that price."""
+    for issue in issues:
+        call("PUT", f"/issues/{issue}", {"price": price})
+
+
+def plan(day):
+    """Returns each shop's copies in that day's plan, by the shop's id."""
+    items = listed(f"/delivery-plans/{day}")
+    copies = {item["shop_id"]: item["copies"] for item in items}
+    assert len(copies) == len(items)
+    return copies
+
+
 def wait_until_up(server):
     for _ in range(300):
         try:
