@@ -3,6 +3,13 @@
 -- of each, and returned 2 in that week's bundle. The last week that was due is still open, and so
 -- are those after it, but none is set to close yet.
 set timezone = 'UTC';
+
+-- At least two years, whether or not they have a leap day.
+select 2 * 366 as days_of_history \gset
+
+-- A week is due to close on the Wednesday after it, which is this many days after its Monday.
+\set days_until_due 9
+
 begin;
 
 -- Checking row by row would take hours, so the keys and rules apply only to later writes.
@@ -12,20 +19,25 @@ create temp table foreign_key on commit drop as
 select format('alter table %s drop constraint %I', owner, conname) from foreign_key \gexec
 select distinct format('alter table %s disable trigger user', owner) from foreign_key \gexec
 
-select date_trunc('week', :'today'::date - 9)::date as first_open_week \gset
+select date_trunc('week', :'today'::date - :days_until_due)::date as first_open_week \gset
+
+-- This is a week later than that one was due, so it's still to come. large_paper.py takes the week
+-- off again when it wants the closing to start.
+select :'first_open_week'::date + :days_until_due + 7 as next_closing \gset
 
 insert into shop (name, starting_copies, bill_closes_at)
-select 'Shop ' || number, 20, :'first_open_week'::date + 16 from generate_series(1, :shops) number;
+select 'Shop ' || number, 20, :'next_closing'::date from generate_series(1, :shops) number;
 
 insert into issue (date, price, was_delivered)
-select :'today'::date - ago, 0.80, true from generate_series(732, 1, -1) ago
-where (734 - ago) % 7 < :weekdays;
+select :'today'::date - ago, 0.80, true from generate_series(:days_of_history, 1, -1) ago
+-- The issue is `ago + 1` days before tomorrow, so this is how far its weekday is after tomorrow's.
+where (7 - (ago + 1) % 7) % 7 < :weekdays;
 
 insert into dispatch (issue, print_run, wanted, allotted)
 select date, 20 * :shops, 20 * :shops, 20 * :shops from issue;
 
 -- Adding a week at a time lays the rows out as a real paper's are, and keeps each sort small.
-create procedure pg_temp.add_week(monday date, is_closed boolean) language sql as $$
+create procedure pg_temp.add_week(monday date, due date, is_closed boolean) language sql as $$
   with sale as (
     select shop.id as shop_id, date as issue from issue, shop
     where date between monday and monday + 6 order by date, shop.id
@@ -42,7 +54,7 @@ create procedure pg_temp.add_week(monday date, is_closed boolean) language sql a
     select id, shop_id, issue, 2 from bundles join sale using (shop_id) order by id, issue
   ), bills as (
     insert into bill (shop_id, week, closed_at, line_count, total)
-    select shop_id, monday, monday + 9, count(*), 14.40 * count(*) from sale
+    select shop_id, monday, due, count(*), 14.40 * count(*) from sale
     where is_closed group by shop_id
   )
   insert into bill_line (shop_id, week, issue, price, charged, credited, amount)
@@ -50,7 +62,9 @@ create procedure pg_temp.add_week(monday date, is_closed boolean) language sql a
   where is_closed order by shop_id, issue
 $$;
 
-select format('call pg_temp.add_week(%L, %L)', monday, monday < :'first_open_week')
+select format(
+  'call pg_temp.add_week(%L, %L, %L)',
+  monday, monday + :days_until_due, monday < :'first_open_week')
 from (select distinct date_trunc('week', date)::date as monday from issue) week
 order by monday \gexec
 
