@@ -7,6 +7,7 @@ import urllib.error
 import urllib.request
 from contextlib import contextmanager
 from decimal import Decimal
+from pathlib import Path
 
 TOKEN = "a token that only this test uses"
 PORTS = [int(os.environ["PORT"]), int(os.environ["PORT"]) + 1]
@@ -61,16 +62,25 @@ def wait_until_up(server):
 
 @contextmanager
 def running():
-    servers = [
-        subprocess.Popen(
-            [os.environ["PROGRAM"]], env={**os.environ, "PORT": str(port), "ADMIN_TOKEN": TOKEN}
-        )
-        for port in PORTS
-    ]
+    """Runs both servers. Their log has a line for each request, so it's shown only on a failure."""
+    log = Path("servers.log")  # A script starts in an empty folder of its own.
+    with log.open("a") as output:
+        servers = [
+            subprocess.Popen(
+                [os.environ["PROGRAM"]],
+                env={**os.environ, "PORT": str(port), "ADMIN_TOKEN": TOKEN},
+                stdout=output,
+                stderr=output,
+            )
+            for port in PORTS
+        ]
     try:
         wait_until_up(0)
         wait_until_up(1)
         yield
+    except BaseException:
+        print(log.read_text(), end="", flush=True)
+        raise
     finally:
         for process in servers:
             process.terminate()
