@@ -39,7 +39,7 @@
 
 ### Prices and bills
 - An issue has one price for every shop. To change it once copies are charged, every delivery of that issue has to be set to 0 first. A wrong price that has reached a closed bill can't be put right here.
-- Weeks run from Monday to Sunday, in UTC. Each stays open until the next Wednesday so that the weekend's records have time to arrive.
+- Weeks run from Monday to Sunday, in UTC.
 - A bill has all that's still unbilled for issues up to its Sunday. A later change to those issues goes on the next bill, which may take back a charge or a credit.
 - Closing a week also closes those before it. Otherwise a shop gets a bill for every week, even if it's empty or the shop is shut for good.
 
